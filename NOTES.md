@@ -1,0 +1,19 @@
+# Notes
+
+## Open questions
+- **What counts as a change to a bank?** Here, a write that alters at least one byte. Writing the
+  value that's already there leaves the bank clean, which is kinder than most real processors. A bank
+  that's changed and then changed back has still changed, so it's saved.
+- **Which habits should the adaptive policy follow?** Here there are two. A bank that a task usually
+  uses is loaded before it asks, which spares a trap. A task that usually moves is saved as soon as
+  it stops, which spares a fetch.
+- **How does state get from one core to another?** Here it goes through the task's save area, so a
+  fetch moves the bank twice. The processor has no direct path between cores.
+
+## Rules that must always hold
+1. Under every policy, my task reads exactly the values it last wrote, or zeros if it wrote none.
+2. My task never sees another's values, even those of a task that has finished.
+3. My task's values follow it when it moves to another core.
+4. A bank that hasn't changed since its last save is never saved again.
+5. A bank that my task never touched takes no room in its save area.
+6. The bytes, traps and memory in the report are those that the run really took.

@@ -1,0 +1,88 @@
+// The memory where one task's banks are kept while they're off the processor.
+//
+// The area is packed. A bank gets its room at the end when it's first saved, so a bank that's never
+// saved takes none, and nothing has to be shifted to make way.
+
+type Slot { size: Size, offset: Size? = none, saves: Int = 0 }
+
+pub type SaveArea { bytes: List<u8>, slots: List<Slot> }
+  // Each saved bank lies inside the area, and no two overlap.
+  claim every slot in @slots {
+    if slot.offset is some(at) { at + slot.size <= @bytes.size }
+  }
+  claim every a in 0..@slots.size {
+    every b in 0..@slots.size { a == b or are_apart(@slots[a], @slots[b]) }
+  }
+  // The area has room for the banks that have been saved, and for nothing else.
+  claim every slot in @slots {
+    slot.saves >= 0 and (slot.offset is none) == (slot.saves == 0)
+  }
+  claim @bytes.size == @slots.sum(slot => if slot.saves > 0 { slot.size } else { 0 })
+
+spec fn are_apart(a: Slot, b: Slot) -> Bool {
+  a_at = a.offset else return true
+  b_at = b.offset else return true
+  a_at + a.size <= b_at or b_at + b.size <= a_at
+}
+
+pub spec fn SaveArea.bank_count(self) -> Int { @slots.size }
+pub spec fn SaveArea.bank_size(self, bank: Int) -> Int { @slots[bank].size }
+
+// A byte of a bank as it was last saved, or 0 if it never was.
+pub spec fn SaveArea.byte(self, bank: Int, at: Int) -> u8 {
+  if @slots[bank].offset is some(offset) { @bytes[offset + at] } else { 0 }
+}
+
+pub fn SaveArea.new(bank_sizes: [Size]) -> SaveArea {
+  claim result.bank_count() == bank_sizes.size
+  claim every bank, size in bank_sizes {
+    result.bank_size(bank) == size
+      and result.saves(bank) == 0
+      and every at in 0..size { result.byte(bank, at) == 0 }
+  }
+
+  SaveArea { bytes: [], slots: bank_sizes.map(size => Slot { size }) }
+}
+
+pub fn SaveArea.size_in_bytes(self) -> Size { @bytes.size }
+
+// How many times the bank has been stored here.
+pub fn SaveArea.saves(self, bank: Int) -> Int { @slots[bank].saves }
+
+pub fn SaveArea.store(edit self, bank: Size, registers: [u8]) {
+  proved require bank < @bank_count() and registers.size == @bank_size(bank)
+  claim @bank_count() == (old self).bank_count()
+  claim every b in 0..@bank_count() {
+    @bank_size(b) == (old self).bank_size(b) and @saves(b) == (old self).saves(b) + Int(b == bank)
+  }
+
+  claim every b in 0..@bank_count() {
+    every at in 0..@bank_size(b) {
+      @byte(b, at) == if b == bank { registers[at] } else { (old self).byte(b, at) }
+    }
+  }
+
+  edit slot = @slots[bank]
+  slot.saves += 1
+  if slot.offset is some(at) {
+    @bytes[at..at + slot.size].copy_from(registers)
+  } else {
+    slot.offset = @bytes.size
+    @bytes.extend(registers)
+  }
+}
+
+// Copies the saved bank into the registers. If it was never saved, zeroes them and returns false.
+pub fn SaveArea.restore(self, bank: Size, edit registers: [u8]) -> Bool {
+  proved require bank < @bank_count() and registers.size == @bank_size(bank)
+  claim every at in 0..registers.size { registers[at] == @byte(bank, at) }
+  claim result == (@saves(bank) > 0)
+
+  at = @slots[bank].offset else {
+    registers.fill(0)
+    return false
+  }
+
+  registers.copy_from(@bytes[at..at + registers.size])
+  true
+}

@@ -1,0 +1,277 @@
+// Every core's register banks and every task's save area, and the ways that state moves among them.
+//
+// The rules are proved here, for any order of calls. So a policy, which only chooses when to call
+// `save` and `load`, can make a run slower but can't make it wrong.
+import ./save_area { SaveArea }
+
+// Each is numbered from 0.
+pub type Core = Size
+pub type Task = Size
+pub type Bank = Size
+
+// One bank on one core. The bytes are left as they are when the owner gives it up.
+type Registers { bytes: List<u8>, owner: Task? = none }
+
+// How one task's bank has got onto cores. Its saves are counted by the save area.
+pub data Loads {
+  restores: Int = 0,  // from the save area
+  clears: Int = 0,    // as zeros, since it had never been saved
+  fetches: Int = 0,   // after another core had been interrupted to save it
+}
+
+// Where one task's bank is. It's on at most one core, and is dirty if it has changed there since it
+// was last saved.
+type Placement { core: Core? = none, is_dirty: Bool = false, loads: Loads = Loads {} }
+
+pub type Machine {
+  pub readonly bank_sizes: List<Size>,
+  registers: List<List<Registers>>,   // by core, and then by bank
+  placements: List<List<Placement>>,  // by task, and then by bank
+  areas: List<SaveArea>,              // by task
+}
+  claim @areas.size == @placements.size
+  claim every row in @registers { row.size == @bank_sizes.size }
+  claim every row in @placements { row.size == @bank_sizes.size }
+  claim every area in @areas {
+    area.bank_count() == @bank_sizes.size
+      and every bank, size in @bank_sizes { area.bank_size(bank) == size }
+  }
+
+  // Cores and tasks agree about who has what.
+  claim every core, row in @registers {
+    every bank, held in row {
+      held.bytes.size == @bank_sizes[bank]
+        and if held.owner is some(task) {
+          task < @placements.size and @placements[task][bank].core == core
+        }
+    }
+  }
+  claim every task, row in @placements {
+    every bank, placement in row {
+      if placement.core is some(core) {
+        core < @registers.size and @registers[core][bank].owner == task
+      } else {
+        not placement.is_dirty
+      }
+    }
+  }
+
+  // A clean bank can be dropped, because the save area has the same bytes.
+  claim every task, row in @placements {
+    every bank, placement in row {
+      if placement.core is some(core) and not placement.is_dirty {
+        every at in 0..@bank_sizes[bank] {
+          @registers[core][bank].bytes[at] == @areas[task].byte(bank, at)
+        }
+      }
+    }
+  }
+
+pub spec fn Machine.core_count(self) -> Int { @registers.size }
+pub spec fn Machine.task_count(self) -> Int { @placements.size }
+
+pub spec fn Machine.has(self, core: Int, task: Int, bank: Int) -> Bool {
+  core < @core_count() and task < @task_count() and bank < @bank_sizes.size
+}
+
+pub spec fn Machine.has_shape_of(self, other: Machine) -> Bool {
+  @core_count() == other.core_count()
+    and @task_count() == other.task_count()
+    and @bank_sizes == other.bank_sizes
+}
+
+// A byte of a task's bank, wherever that bank is now.
+pub spec fn Machine.value(self, task: Int, bank: Int, at: Int) -> u8 {
+  if @placements[task][bank].core is some(core) {
+    @registers[core][bank].bytes[at]
+  } else {
+    @areas[task].byte(bank, at)
+  }
+}
+
+// No task's values differ from those it had before.
+pub spec fn Machine.keeps_values_of(self, before: Machine) -> Bool {
+  every t in 0..@task_count() {
+    every b, size in @bank_sizes {
+      every at in 0..size { @value(t, b, at) == before.value(t, b, at) }
+    }
+  }
+}
+
+// The task has these bytes at `start` in this bank, and every other value is as it was before.
+pub spec fn Machine.has_written(
+  self,
+  before: Machine,
+  task: Int,
+  bank: Int,
+  start: Int,
+  bytes: [u8],
+) -> Bool {
+  every t in 0..@task_count() {
+    every b, size in @bank_sizes {
+      every at in 0..size {
+        @value(t, b, at)
+          == if t == task and b == bank and start <= at < start + bytes.size {
+            bytes[at - start]
+          } else {
+            before.value(t, b, at)
+          }
+      }
+    }
+  }
+}
+
+// The bank was left alone, or else it was dirty, has been saved once, and is now clean.
+pub spec fn Machine.saved_only_if_dirty(self, before: Machine, task: Task, bank: Bank) -> Bool {
+  if @saves(task, bank) == before.saves(task, bank) {
+    @is_dirty(task, bank) == before.is_dirty(task, bank)
+  } else {
+    @saves(task, bank) == before.saves(task, bank) + 1
+      and before.is_dirty(task, bank)
+      and not @is_dirty(task, bank)
+  }
+}
+
+pub spec fn Machine.saved_only_dirty_banks(self, before: Machine) -> Bool {
+  every t in 0..@task_count() {
+    every b in 0..@bank_sizes.size { @saved_only_if_dirty(before, t, b) }
+  }
+}
+
+// What holds of any amount of saving and loading.
+pub spec fn Machine.only_moved_state(self, before: Machine) -> Bool {
+  @has_shape_of(before) and @keeps_values_of(before) and @saved_only_dirty_banks(before)
+}
+
+pub fn Machine.new(bank_sizes: [Size], cores: Size, tasks: Size) -> Machine {
+  claim result.bank_sizes == bank_sizes
+    and result.core_count() == cores
+    and result.task_count() == tasks
+  claim every task in 0..tasks {
+    every bank, size in bank_sizes {
+      not result.is_dirty(task, bank)
+        and result.saves(task, bank) == 0
+        and every at in 0..size { result.value(task, bank, at) == 0 }
+    }
+  }
+
+  Machine {
+    bank_sizes,
+    registers: List.filled(cores, bank_sizes.map(size => Registers {
+      bytes: List.filled(size, u8(0)),
+    })),
+    placements: List.filled(tasks, List.filled(bank_sizes.size, Placement {})),
+    areas: List.filled(tasks, SaveArea.new(bank_sizes)),
+  }
+}
+
+pub fn Machine.is_loaded(self, core: Core, task: Task, bank: Bank) -> Bool {
+  @registers[core][bank].owner == task
+}
+
+pub fn Machine.is_dirty(self, task: Task, bank: Bank) -> Bool { @placements[task][bank].is_dirty }
+pub fn Machine.saves(self, task: Task, bank: Bank) -> Int { @areas[task].saves(bank) }
+pub fn Machine.loads(self, task: Task, bank: Bank) -> Loads { @placements[task][bank].loads }
+pub fn Machine.save_area_size(self, task: Task) -> Size { @areas[task].size_in_bytes() }
+
+// What an instruction on this core sees.
+pub fn Machine.read(self, core: Core, bank: Bank) -> [u8] { @registers[core][bank].bytes }
+
+// Saves the task's bank if it's dirty. It stays on its core.
+pub fn Machine.save(edit self, task: Task, bank: Bank) {
+  proved require task < @task_count() and bank < @bank_sizes.size
+  claim @only_moved_state(old self)
+  claim not @is_dirty(task, bank) and @registers == old @registers
+
+  edit placement = @placements[task][bank]
+  if placement.is_dirty and placement.core is some(core) {
+    @areas[task].store(bank, @registers[core][bank].bytes)
+    placement.is_dirty = false
+  }
+}
+
+// Takes the task's bank off whichever core has it.
+fn Machine.evict(edit self, task: Task, bank: Bank) {
+  proved require task < @task_count() and bank < @bank_sizes.size
+  claim @only_moved_state(old self)
+  claim every core, row in old @registers {
+    @registers[core][bank].owner == if row[bank].owner == task { none } else { row[bank].owner }
+  }
+
+  @save(task, bank)
+  if @placements[task][bank].core.take() is some(core) { @registers[core][bank].owner = none }
+}
+
+// Puts the task's bank on this core, unless it's there already.
+pub fn Machine.load(edit self, core: Core, task: Task, bank: Bank) {
+  proved require @has(core, task, bank)
+  claim @only_moved_state(old self) and @is_loaded(core, task, bank)
+
+  if @is_loaded(core, task, bank) { return }
+  if @registers[core][bank].owner is some(other) { @evict(other, bank) }
+
+  // A copy on another core has to go even if it's clean, or the task would find it there, out of
+  // date, when it moved back.
+  is_fetch = @is_dirty(task, bank)
+  @evict(task, bank)
+  @restore(core, task, bank, is_fetch)
+}
+
+fn Machine.restore(edit self, core: Core, task: Task, bank: Bank, is_fetch: Bool) {
+  proved require @has(core, task, bank)
+  proved require @registers[core][bank].owner is none and @placements[task][bank].core is none
+  claim @only_moved_state(old self) and @is_loaded(core, task, bank)
+
+  edit held = @registers[core][bank]
+  edit placement = @placements[task][bank]
+  was_saved = @areas[task].restore(bank, edit held.bytes)
+  held.owner = task
+  placement.core = core
+  if was_saved { placement.loads.restores += 1 } else { placement.loads.clears += 1 }
+  if is_fetch { placement.loads.fetches += 1 }
+}
+
+pub fn Machine.write(edit self, core: Core, task: Task, bank: Bank, start: Size, bytes: [u8]) {
+  proved require @has(core, task, bank) and @is_loaded(core, task, bank)
+  require start + bytes.size <= @bank_sizes[bank]
+  claim @has_shape_of(old self) and @has_written(old self, task, bank, start, bytes)
+
+  // Nothing is saved, and a bank only turns dirty if one of its bytes changes.
+  claim every t in 0..@task_count() {
+    every b in 0..@bank_sizes.size {
+      @saves(t, b) == (old self).saves(t, b)
+        and @is_dirty(t, b)
+          == ((old self).is_dirty(t, b)
+            or (t == task
+              and b == bank
+              and (old self).read(core, bank)[start..start + bytes.size] != bytes))
+    }
+  }
+
+  edit target = @registers[core][bank].bytes[start..start + bytes.size]
+  if target != bytes {
+    target.copy_from(bytes)
+    @placements[task][bank].is_dirty = true
+  }
+}
+
+// Frees a finished task's bank without saving it.
+pub fn Machine.discard(edit self, task: Task, bank: Bank) {
+  proved require task < @task_count() and bank < @bank_sizes.size
+  claim @only_discarded(old self, task)
+
+  edit placement = @placements[task][bank]
+  placement.is_dirty = false
+  if placement.core.take() is some(core) { @registers[core][bank].owner = none }
+}
+
+// Nothing was saved or turned dirty, and every other task has the values it had before.
+pub spec fn Machine.only_discarded(self, before: Machine, task: Int) -> Bool {
+  @has_shape_of(before) and every t in 0..@task_count() {
+    every b, size in @bank_sizes {
+      @saves(t, b) == before.saves(t, b)
+        and (before.is_dirty(t, b) or not @is_dirty(t, b))
+        and every at in 0..size { t == task or @value(t, b, at) == before.value(t, b, at) }
+    }
+  }
+}

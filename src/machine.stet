@@ -67,10 +67,10 @@ pub type Machine {
     }
   }
 
-pub spec fn Machine.core_count(self) -> Int { @registers.size }
-pub spec fn Machine.task_count(self) -> Int { @placements.size }
+pub fn Machine.core_count(self) -> Size { @registers.size }
+pub fn Machine.task_count(self) -> Size { @placements.size }
 
-pub spec fn Machine.has(self, core: Int, task: Int, bank: Int) -> Bool {
+pub fn Machine.has(self, core: Core, task: Task, bank: Bank) -> Bool {
   core < @core_count() and task < @task_count() and bank < @bank_sizes.size
 }
 

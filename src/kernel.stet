@@ -1,0 +1,111 @@
+// The kernel's task switch and trap handler, which apply a policy to the machine.
+import ./machine { Bank, Core, Machine, Task }
+import ./policy { Habit, History, Policy }
+
+type BankUse { history: History = History.new(), traps: Int = 0 }
+
+type TaskRecord { banks: List<BankUse>, last_core: Core? = none, moves: History = History.new() }
+
+pub type Kernel {
+  pub readonly machine: Machine,
+  policy: Policy,
+  habit: Habit,
+  tasks: List<TaskRecord>,
+}
+
+pub fn Kernel.new(take machine: Machine, policy: Policy, habit: Habit) -> Kernel {
+  claim identical(result.machine, old machine)
+
+  record = TaskRecord { banks: List.filled(machine.bank_sizes.size, BankUse {}) }
+  tasks = List.filled(machine.task_count(), record)
+  Kernel { machine, policy, habit, tasks }
+}
+
+pub fn Kernel.traps(self, task: Task, bank: Bank) -> Int { @tasks[task].banks[bank].traps }
+
+pub fn Kernel.switch_in(edit self, core: Core, task: Task) {
+  require core < @machine.core_count() and task < @machine.task_count()
+  claim @machine.only_moved_state(old @machine)
+
+  edit record = @tasks[task]
+  record.moves.begin_stint()
+  if record.last_core is some(last) and last != core { record.moves.mark() }
+  record.last_core = core
+
+  for bank in 0..@machine.bank_sizes.size {
+    invariant @machine.only_moved_state(old @machine)
+
+    edit history = record.banks[bank].history
+    if @policy.acts_early(history, @habit) { @machine.load(core, task, bank) }
+    history.begin_stint()
+  }
+}
+
+pub fn Kernel.switch_out(edit self, task: Task) {
+  require task < @machine.task_count()
+  claim @machine.only_moved_state(old @machine)
+
+  if not @policy.acts_early(@tasks[task].moves, @habit) { return }
+  for bank in 0..@machine.bank_sizes.size {
+    invariant @machine.only_moved_state(old @machine)
+
+    @machine.save(task, bank)
+  }
+}
+
+pub fn Kernel.exit(edit self, task: Task) {
+  require task < @machine.task_count()
+  claim @machine.only_discarded(old @machine, task)
+
+  for bank in 0..@machine.bank_sizes.size {
+    invariant @machine.only_discarded(old @machine, task)
+
+    @machine.discard(task, bank)
+  }
+}
+
+// A bank is only enabled for the task whose values it holds. Any other task's use of it traps.
+fn Kernel.touch(edit self, core: Core, task: Task, bank: Bank) {
+  require @machine.has(core, task, bank)
+  claim @machine.only_moved_state(old @machine) and @machine.is_loaded(core, task, bank)
+
+  edit bank_use = @tasks[task].banks[bank]
+  bank_use.history.mark()
+  if not @machine.is_loaded(core, task, bank) {
+    bank_use.traps += 1
+    @machine.load(core, task, bank)
+  }
+}
+
+// Fills `out` from the bank, for an instruction of this task that's running on this core.
+pub fn Kernel.read(edit self, core: Core, task: Task, bank: Bank, start: Size, edit out: [u8]) {
+  require @machine.has(core, task, bank)
+  claim @machine.only_moved_state(old @machine)
+  claim every at, byte in out { byte == (old @machine).value(task, bank, start + at) }
+
+  @touch(core, task, bank)
+  out.copy_from(@machine.read(core, bank)[start..start + out.size])
+}
+
+pub fn Kernel.write(edit self, core: Core, task: Task, bank: Bank, start: Size, bytes: [u8]) {
+  require @machine.has(core, task, bank)
+  claim @machine.has_shape_of(old @machine)
+  claim @machine.has_written(old @machine, task, bank, start, bytes)
+
+  // Only the bank that's written can turn dirty, and only if one of its bytes changes.
+  claim every t in 0..@machine.task_count() {
+    every b in 0..@machine.bank_sizes.size {
+      (t == task and b == bank) or @machine.saved_only_if_dirty(old @machine, t, b)
+    }
+  }
+
+  claim if @machine.keeps_values_of(old @machine) {
+    @machine.saved_only_if_dirty(old @machine, task, bank)
+  }
+
+  claim @machine.saves(task, bank)
+    <= (old @machine).saves(task, bank) + Int((old @machine).is_dirty(task, bank))
+
+  @touch(core, task, bank)
+  @machine.write(core, task, bank, start, bytes)
+}

@@ -1,0 +1,79 @@
+test "every kind of line is read" {
+  workload = parse("""
+    # A comment
+    cores 2
+    quantum 7  # Another
+    habit 3 of 5
+    bank mask 8 x 16
+    bank vec 4 x 128
+
+    task ann on 1
+      repeat 3
+        write vec 1-2 0xffffffffffffffff
+        write mask all
+      end
+      read vec 3
+    end
+    task bo
+      work 9
+      yield
+      move 0
+    end
+    """)
+
+  expect workload.cores == 2 and workload.quantum == 7
+  expect workload.habit == Habit { at_least: 3, of_last: 5 }
+  expect workload.banks[1] == BankShape { name: "vec", registers: 4, register_bytes: 16 }
+  expect workload.tasks.map(task => task.first_core) == [1, 1]
+  expect workload.tasks[0].code == [
+    :repeat(3),
+    :write(Span { bank: 1, start: 16, end: 48 }, 0xffff_ffff_ffff_ffff),
+    :write(Span { bank: 0, start: 0, end: 16 }, none),
+    :end_repeat(1),
+    :read(Span { bank: 1, start: 48, end: 64 }),
+    :exit,
+  ]
+  expect workload.tasks[1].code == [:work(9), :yield_core, :move_to(0), :exit]
+}
+
+expect parse("\u{feff}task a\r\n\twork 1\r\nend\r\n") == parse("task a\nwork 1\nend")
+
+// Lines are separated by semicolons here.
+fn mistake(source: Str) -> Text {
+  _ = parse(source.replace(";", "\n")) catch e { return "{e.line}: {e.message}" }
+  "accepted"
+}
+
+test mistake {
+  ""                                => "1: expected at least one task"
+  "end"                             => "1: expected cores, quantum, habit, bank or task"
+  "bank v 4 64"                     => "1: expected 'bank NAME REGISTERS x BITS'"
+  "bank v 4 x 12"                   => "1: a register's width has to be a multiple of 8 bits"
+  "bank v 9223372036854775807 x 64" => "1: the bank is too large to address"
+  "bank v 1 x 8;bank v 1 x 8"       => "2: 'bank v' is given twice"
+  "cores 0"                         => "1: expected a number of cores from 1 to 281474976710656, but found '0'"
+  "quantum 1;quantum 2"             => "2: 'quantum' is given twice"
+  "habit 4 of 3"                    => "1: expected a number of stints from 0 to 3, but found '4'"
+  "habit 4 of 65"                   => "1: expected a number of stints from 1 to 64, but found '65'"
+  "task a;end;cores 2"              => "3: 'cores' has to come before the tasks"
+  "task a;end;task a"               => "3: 'task a' is given twice"
+  "task a on 1"                     => "1: expected a core from 0 to 0, but found '1'"
+  "task a;yield"                    => "1: this has no 'end'"
+  "task a;repeat 2;yield"           => "2: this has no 'end'"
+  "task a;repeat 2;end"             => "3: there's nothing to repeat"
+}
+
+fn step_mistake(step: Str) -> Text { mistake("bank v 4 x 8;task a;{step};end") }
+
+test step_mistake {
+  "write v 3 255" => "accepted"
+  "write v 3 256" => "3: expected an unsigned value of at most 8 bits, but found '256'"
+  "write v 3 0x"  => "3: expected an unsigned value of at most 8 bits, but found '0x'"
+  "read w 0"      => "3: no bank named 'w' is declared above"
+  "read v 4"      => "3: expected a register from 0 to 3, but found '4'"
+  "read v 2-1"    => "3: expected a register from 2 to 3, but found '1'"
+  "read v"        => "3: expected 'read BANK REGISTERS'"
+  "move 1"        => "3: expected a core from 0 to 0, but found '1'"
+  "work 0"        => "3: expected a number from 1 to 9223372036854775807, but found '0'"
+  "task b"        => "3: expected read, write, work, yield, move, repeat or end"
+}

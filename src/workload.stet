@@ -1,0 +1,33 @@
+// A processor and the tasks to run on it, as a workload file describes them.
+import ./machine { Bank, Core }
+import ./policy { Habit }
+
+pub type Count = Int where it >= 1
+
+pub data Workload {
+  cores: Size = 1,
+  quantum: Count = 100,  // the most ticks in a task's turn
+  habit: Habit = Habit {},
+  banks: List<BankShape> = [],
+  tasks: List<Script> = [],
+}
+
+pub data BankShape { name: Text, registers: Size, register_bytes: Size }
+
+pub fn BankShape.size_in_bytes(self) -> Size { @registers * @register_bytes }
+
+pub data Script { name: Text, first_core: Core, code: List<Instruction> }
+
+// Some neighboring registers, as a range of their bank's bytes.
+pub data Span { bank: Bank, start: Size, end: Size }
+
+// Loops are flat, so no depth of nesting can overflow the stack.
+pub type Instruction =
+  | read(Span)
+  | write(Span, value: u64?)  // with no value, the bench makes up new ones
+  | work(ticks: Count)
+  | yield_core
+  | move_to(Core)
+  | repeat(times: Count)
+  | end_repeat(body_start: Size)
+  | exit

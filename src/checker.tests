@@ -1,0 +1,41 @@
+import ./machine { Machine }
+import ./parser
+import ./policy { Habit }
+
+const both_registers = Span { bank: 0, start: 0, end: 20 }
+
+fn new_checker() -> Checker { Checker.new(parser.parse("bank x87 2 x 80\ntask a\nend")) }
+
+fn new_kernel() -> Kernel {
+  Kernel.new(Machine.new([20], cores: 1, tasks: 1), :lazy, Habit {})
+}
+
+test "a value fills each lane of each register" {
+  var checker = new_checker(), kernel = new_kernel()
+  checker.write(edit kernel, 0, 0, both_registers, 0x030201)
+  register: List<u8> = [1, 2, 3, 0, 0, 0, 0, 0, 1, 2]
+  expect kernel.machine.read(0, 0) == register + register
+  expect checker.read(edit kernel, 0, 0, both_registers) succeeds
+}
+
+test "one byte that the task didn't write is caught, wherever it is" {
+  var checker = new_checker(), kernel = new_kernel()
+  if each(false, true) { checker.write(edit kernel, 0, 0, both_registers, 5) }
+  at = each(0..20)
+  kernel.write(0, 0, 0, at, [99])
+  wrong = WrongValue { task: 0, core: 0, bank: 0, register: at / 10 }
+  var caught: WrongValue? = none
+  checker.read(edit kernel, 0, 0, both_registers) catch e { caught = e }
+  expect caught == wrong
+}
+
+test "a made-up value always changes an 8-bit register" {
+  var checker = Checker.new(parser.parse("bank flags 1 x 8\ntask a\nend"))
+  var kernel = Kernel.new(Machine.new([1], cores: 1, tasks: 1), :eager, Habit {})
+  for _ in 0..2000 {
+    checker.write(edit kernel, 0, 0, Span { bank: 0, start: 0, end: 1 }, none)
+    kernel.switch_out(0)
+  }
+
+  expect kernel.machine.saves(0, 0) == 2000
+}

@@ -1,0 +1,166 @@
+// Runs a workload's scripts to their ends, with a round-robin queue on each core.
+//
+// The cores run in lockstep, and within a tick the lower core goes first. The clock jumps from one
+// instruction to the next, so long `work` and idle cores cost nothing. Saving and loading take no
+// ticks, so every policy gets the same schedule.
+import ./checker { Checker }
+import ./kernel { Kernel }
+import ./machine { Core, Machine, Task }
+import ./policy { Policy }
+import ./workload { Instruction, Workload }
+
+pub data FinishedRun { kernel: Kernel, switches: Int, moves: Int, reads: Int }
+
+// How far a task has got in its script.
+type Progress { next: Size = 0, work_done: Int = 0, repeats_left: List<Int> = [] }
+
+type CoreState {
+  running: Task? = none,
+  waiting: Deque<Task> = Deque(),
+  ticks_left: Int = 0,
+  is_idle: Bool = true,
+}
+
+// When a core's next instruction starts. A single `work` can take as many ticks as an Int holds.
+type Event { tick: i128, core: Core }
+
+fn is_earlier(a: Event, b: Event) -> Bool { (a.tick, a.core) < (b.tick, b.core) }
+
+type Scheduler {
+  kernel: Kernel,
+  checker: Checker,
+  cores: List<CoreState>,
+  tasks: List<Progress>,
+  events: Heap<Event> = Heap(),  // one for each core that isn't idle
+  switches: Int = 0,
+  moves: Int = 0,
+}
+
+// Fails at the first read that isn't what the task last wrote.
+pub fn run(workload: Workload, policy: Policy) -> FinishedRun {
+  var scheduler = Scheduler.new(workload, policy)
+  while scheduler.events.peek() is some(next) {
+    scheduler.step(Event { tick: next.tick, core: next.core }, workload)
+  }
+
+  Scheduler { kernel, checker, switches, moves, .. } = take scheduler
+  FinishedRun { kernel, switches, moves, reads: checker.reads }
+}
+
+fn Scheduler.new(workload: Workload, policy: Policy) -> Scheduler {
+  bank_sizes = workload.banks.map(bank => bank.size_in_bytes())
+  var scheduler = Scheduler {
+    kernel: Kernel.new(
+      Machine.new(bank_sizes, workload.cores, workload.tasks.size),
+      policy,
+      workload.habit,
+    ),
+    checker: Checker.new(workload),
+    cores: List.filled(workload.cores, CoreState {}),
+    tasks: List.filled(workload.tasks.size, Progress {}),
+  }
+
+  for task, script in workload.tasks {
+    scheduler.enqueue(task, Event { tick: 0, core: script.first_core })
+  }
+
+  scheduler
+}
+
+fn Scheduler.enqueue(edit self, task: Task, arrival: Event) {
+  edit state = @cores[arrival.core]
+  state.waiting.push_back(task)
+  if state.is_idle {
+    state.is_idle = false
+    @events.push(arrival, is_earlier)
+  }
+}
+
+// Handles the earliest event. It stays first in the heap meanwhile, as any new one comes after it.
+fn Scheduler.step(edit self, now: Event, workload: Workload) {
+  if @cores[now.core].ticks_left == 0 { @begin_turn(now.core, workload.quantum) }
+  task = @cores[now.core].running else {
+    @cores[now.core] = CoreState {}
+    @events.pop(is_earlier)
+    return
+  }
+
+  ticks = @execute(now, task, workload.tasks[task].code)
+  @events.replace_first(Event { tick: now.tick + ticks, core: now.core }, is_earlier)
+}
+
+// If nobody is waiting, the running task keeps the core and there's no switch.
+fn Scheduler.begin_turn(edit self, core: Core, quantum: Int) {
+  edit state = @cores[core]
+  state.ticks_left = quantum
+  next = state.waiting.pop_front() else return
+  if state.running is some(previous) {
+    @kernel.switch_out(previous)
+    state.waiting.push_back(previous)
+  }
+
+  state.running = next
+  @kernel.switch_in(core, next)
+  @switches += 1
+}
+
+// Runs the task's next instruction, or as much as fits in its turn, and returns the ticks it took.
+fn Scheduler.execute(edit self, now: Event, task: Task, code: [Instruction]) -> Int {
+  core = now.core
+  edit progress = @tasks[task]
+  instruction = code[progress.next]
+  progress.next += 1
+  var ticks = 1, ends_turn = false
+  match instruction {
+    :read(span) => @checker.read(edit @kernel, core, task, span)
+    :write(span, value) => @checker.write(edit @kernel, core, task, span, value)
+    :work(total) => ticks = progress.work(total, @cores[core].ticks_left)
+    :yield_core => ends_turn = true
+    :move_to(destination) => {
+      if destination != core { @migrate(now, task, destination) }
+      ends_turn = true
+    }
+    :exit => {
+      @kernel.exit(task)
+      @cores[core].running = none
+      ends_turn = true
+    }
+    :repeat(times) => {
+      progress.repeats_left.push(times)
+      ticks = 0
+    }
+    :end_repeat(body_start) => {
+      progress.end_repeat(body_start)
+      ticks = 0
+    }
+  }
+
+  @cores[core].ticks_left = if ends_turn { 0 } else { @cores[core].ticks_left - ticks }
+  ticks
+}
+
+fn Scheduler.migrate(edit self, now: Event, task: Task, destination: Core) {
+  @kernel.switch_out(task)
+  @cores[now.core].running = none
+  @moves += 1
+
+  // A lower core has already had this tick.
+  tick = if destination < now.core { now.tick + 1 } else { now.tick }
+  @enqueue(task, Event { tick, core: destination })
+}
+
+// Returns the ticks that were used. Unfinished work is left as the next instruction.
+fn Progress.work(edit self, total: Int, available: Int) -> Int {
+  ticks = min(total - @work_done, available)
+  @work_done += ticks
+  if @work_done == total { @work_done = 0 } else { @next -= 1 }
+  ticks
+}
+
+fn Progress.end_repeat(edit self, body_start: Size) {
+  left = @repeats_left.pop() else panic("the parser pairs each end with a repeat")
+  if left > 1 {
+    @repeats_left.push(left - 1)
+    @next = body_start
+  }
+}

@@ -1,0 +1,28 @@
+import ./parser
+
+// The switches, moves and reads. Lines are separated by semicolons here.
+fn counts(source: Str) -> (Int, Int, Int) {
+  finished = run(parser.parse(source.replace(";", "\n")), :lazy)
+  (finished.switches, finished.moves, finished.reads)
+}
+
+test "a task that's alone is only switched in once" {
+  expect counts("quantum 2;task a;work 9;yield;move 0;end") == (1, 0, 0)
+}
+
+test "work is split among turns" {
+  expect counts("quantum 2;task a;work 5;end;task b;work 5;end") == (6, 0, 0)
+}
+
+test "a move wakes an idle core" {
+  expect counts("cores 3;task a;move 2;move 1;move 2;end") == (4, 3, 0)
+}
+
+test "repeats nest" {
+  expect counts("bank v 1 x 8;task a;repeat 3;read v 0;repeat 4;read v 0;end;end;end") == (1, 0, 15)
+}
+
+test "the longest work doesn't overflow the clock" {
+  most = Int.max_value()
+  expect counts("quantum {most};task a;repeat 3;work {most};end;end") == (1, 0, 0)
+}

@@ -8,7 +8,7 @@ type TaskRecord { banks: List<BankUse>, last_core: Core? = none, moves: History 
 
 pub type Kernel {
   pub readonly machine: Machine,
-  policy: Policy,
+  pub readonly policy: Policy,
   habit: Habit,
   tasks: List<TaskRecord>,
 }

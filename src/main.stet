@@ -13,7 +13,7 @@ import ./workload { Workload }
 // Simulates eager, lazy and adaptive saving of register banks, and reports what each costs.
 data Options {
   file: cli.FileOrDash?,   // the workload, or else standard input
-  policies: List<Policy>,  // run only this policy; may be repeated
+  policies: List<Policy>,  // run only this policy
 }
 
 Options is cli.Cli { file as "FILE", policies as "-p --policy" }

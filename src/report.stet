@@ -81,6 +81,8 @@ fn bank_cost(kernel: Kernel, bank: Size) -> Cost {
 
 fn task_cost(kernel: Kernel, task: Size) -> Cost {
   cost = Cost.total(kernel.machine.bank_sizes.size, bank => Cost.of(kernel, task, bank))
+
+  // The area is measured, so that this stays right if it's ever given a header or padding.
   Cost { ..cost, memory: kernel.machine.save_area_size(task) }
 }
 

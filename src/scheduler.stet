@@ -39,9 +39,7 @@ type Scheduler {
 // Fails at the first read that isn't what the task last wrote.
 pub fn run(workload: Workload, policy: Policy) -> FinishedRun {
   var scheduler = Scheduler.new(workload, policy)
-  while scheduler.events.peek() is some(next) {
-    scheduler.step(Event { tick: next.tick, core: next.core }, workload)
-  }
+  while scheduler.events.peek() is some(next) { scheduler.step(next, workload) }
 
   Scheduler { kernel, checker, switches, moves, .. } = take scheduler
   FinishedRun { kernel, switches, moves, reads: checker.reads }

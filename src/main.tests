@@ -87,3 +87,15 @@ test "a wrong value is reported by name" {
   expect describe(wrong, :lazy, parser.parse(sample))
     == "lazy: task bo read a wrong value from vec 3 on core 0"
 }
+
+const media: [u8] = embed "../examples/media.bench"
+
+test "the example workload shows each policy's trade" with scenarios {
+  with_tool(() => {
+    expect run_command("", input: media.utf8_lossy()).stdout.contains("""
+      eager           4677.1  18,362,368  7,093,248  11,269,120  29,435,648      0        0  14,464
+      lazy            1981.8   7,780,352  2,869,248   4,911,104      14,464  2,403      200   6,144
+      adaptive        1982.8   7,784,448  2,869,248   4,915,200      14,464      8        1   6,144
+      """)
+  })
+}

@@ -17,3 +17,16 @@
 4. A bank that hasn't changed since its last save is never saved again.
 5. A bank that my task never touched takes no room in its save area.
 6. The bytes, traps and memory in the report are those that the run really took.
+
+## Other rules
+- Each time a task is switched in counts as a switch, including its first.
+- A task whose turn ends with nobody waiting keeps its core. That's no switch, and its stint goes on.
+- A `move` to the core that the task is on is a `yield`. Tasks only move when their scripts say so.
+- Within a tick, the lower core goes first.
+- A finished task's banks are dropped without being saved. Its memory is reported as it was then.
+- A save is charged to the task whose values it keeps, even if another task's trap caused it.
+- Memory counts the saved banks' bytes, with no header or padding.
+- A task has no habits at first, unless the workload says `habit 0 of N`, which makes adaptive eager.
+- `cores` comes before the first task, and a bank before its first use. Nothing is declared twice.
+- A workload needs a task, a `repeat` needs a body, and a value has to fit its register and a lane.
+- A workload gives the same report every time. Policies are listed as eager, lazy, adaptive.

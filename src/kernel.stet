@@ -33,8 +33,6 @@ pub fn Kernel.switch_in(edit self, core: Core, task: Task) {
   record.last_core = core
 
   for bank in 0..@machine.bank_sizes.size {
-    invariant @machine.only_moved_state(old @machine)
-
     edit history = record.banks[bank].history
     if @policy.acts_early(history, @habit) { @machine.load(core, task, bank) }
     history.begin_stint()
@@ -46,22 +44,14 @@ pub fn Kernel.switch_out(edit self, task: Task) {
   claim @machine.only_moved_state(old @machine)
 
   if not @policy.acts_early(@tasks[task].moves, @habit) { return }
-  for bank in 0..@machine.bank_sizes.size {
-    invariant @machine.only_moved_state(old @machine)
-
-    @machine.save(task, bank)
-  }
+  for bank in 0..@machine.bank_sizes.size { @machine.save(task, bank) }
 }
 
 pub fn Kernel.exit(edit self, task: Task) {
   require task < @machine.task_count()
   claim @machine.only_discarded(old @machine, task)
 
-  for bank in 0..@machine.bank_sizes.size {
-    invariant @machine.only_discarded(old @machine, task)
-
-    @machine.discard(task, bank)
-  }
+  for bank in 0..@machine.bank_sizes.size { @machine.discard(task, bank) }
 }
 
 // A bank is only enabled for the task whose values it holds. Any other task's use of it traps.

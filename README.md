@@ -16,6 +16,7 @@ The first table of the full report is:
 
 | Column | Counts |
 |-|-|
+| moved/switch | `moved` divided by the number of switches, to the nearest tenth. A tie goes up. |
 | moved | Bytes saved to memory, plus bytes restored from it. Banks move whole. |
 | zeroed | Bytes cleared for a task that had nothing saved. |
 | traps | Uses of a bank that didn't hold the task's values. |

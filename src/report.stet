@@ -52,11 +52,21 @@ fn totals(runs: [FinishedRun]) -> Text {
   var rows: List<List<Text>> = [["policy", "moved/switch"] + cost_headings]
   for run in runs {
     cost = Cost.total(run.kernel.machine.task_count(), task => task_cost(run.kernel, task))
-    per_switch = F64(cost.bytes_moved()) / F64(run.switches)
-    rows.push([run.kernel.policy.name, per_switch.to_fixed(1)] + cost_cells(cost))
+    tenths = tenths_per_switch(cost.bytes_moved(), run.switches)
+    rows.push([run.kernel.policy.name, "{tenths / 10}.{tenths % 10}"] + cost_cells(cost))
   }
 
   format_table(rows, label_columns: 1)
+}
+
+// A float won't do here, since it holds some ties, such as 0.15, as slightly less than they are.
+fn tenths_per_switch(bytes: Int, switches: Int) -> Int {
+  require bytes >= 0, switches >= 1
+
+  // It's the nearest number of tenths, and a tie goes up.
+  claim (2 * result - 1) * switches <= 20 * bytes < (2 * result + 1) * switches
+
+  (20 * bytes + switches) / (2 * switches)
 }
 
 fn breakdown(

@@ -24,7 +24,8 @@ The first table of the full report is:
 | memory | Bytes of save area. Areas are packed, so a bank that's never saved takes none. |
 
 It exits with 1 if a task reads a wrong value, 2 for bad input, 3 if the report can't be written and
-102 if it's refused the memory that the workload needs.
+102 if it's refused the memory that the workload needs. If the report's reader leaves early, as
+`| head` does, it ends quietly with 141.
 
 ## Policies
 A *stint* lasts from when a task is switched in until it's switched out. Every policy saves only

@@ -7,7 +7,7 @@ import ./checker { WrongValue }
 import ./parser
 import ./policy { Policy }
 import ./report
-import ./scheduler
+import ./scheduler { FinishedRun }
 import ./workload { Workload }
 
 // Simulates eager, lazy and adaptive saving of register banks, and reports what each costs.
@@ -32,14 +32,12 @@ fn describe(wrong: WrongValue, policy: Policy, workload: Workload) -> Text {
   "{policy.name}: task {task} read a wrong value from {register} on core {wrong.core}"
 }
 
-fn run(options: Options) {
+fn run(options: Options, run_policy: pure fn(Workload, Policy) -> FinishedRun fails WrongValue) {
   workload = read_workload(options.file)
   policies =
     Policy.all.filter(policy => options.policies.is_empty() or options.policies.has(policy))
   runs = parallel.map(policies, policy => {
-    scheduler.run(workload, policy) catch e {
-      fail Failure.wrong_value(describe(e, policy, workload))
-    }
+    run_policy(workload, policy) catch e { fail Failure.wrong_value(describe(e, policy, workload)) }
   })
 
   io.with_stdout(print => print(report.format(workload, runs))) catch e {
@@ -51,9 +49,10 @@ fn report_error(exit_code: u8, message: Str) -> u8 {
   io.report(exit_code, "regbench: {system.unquoted_line(message)}")
 }
 
-fn main() -> u8 {
+// No workload can make a task read a wrong value, so a test passes in a faulty `run_policy`.
+fn command(run_policy: pure fn(Workload, Policy) -> FinishedRun fails WrongValue) -> u8 {
   options = cli.read<Options>("regbench") catch e { return cli.report(e) }
-  run(options) catch failure {
+  run(options, run_policy) catch failure {
     return match failure {
       :wrong_value(message) => report_error(1, message)
       :bad_input(message) => report_error(2, message)
@@ -63,3 +62,5 @@ fn main() -> u8 {
 
   0
 }
+
+fn main() -> u8 { command(scheduler.run) }

@@ -88,6 +88,19 @@ test "a wrong value is reported by name" {
     == "lazy: task bo read a wrong value from vec 3 on core 0"
 }
 
+fn run_with_faulty_lazy(workload: Workload, policy: Policy) -> FinishedRun {
+  if policy is :lazy { fail WrongValue { task: 0, core: 1, bank: 1, register: 0 } }
+  scheduler.run(workload, policy)
+}
+
+test "a wrong value under one policy exits with 1, and nothing is reported" with scenarios {
+  scenarios.run(() => command(run_with_faulty_lazy), autostart: false, () => {
+    stderr = "regbench: lazy: task ann read a wrong value from tile 0 on core 1\n"
+    expect run_command("", input: sample) == CommandResult { exit_code: 1, stderr }
+    expect run_command("-p eager", input: sample).exit_code == 0
+  })
+}
+
 const media: [u8] = embed "../examples/media.bench"
 
 test "the example workload shows each policy's trade" with scenarios {

@@ -1,292 +1,7 @@
-// Compares every cost with a slow model, which follows README.md a tick at a time and shares no
-// code with the program. Each run also has all of its reads checked.
-import random
+import ./model { random_plan, run_model }
 import ./parser
 import ./policy { Policy }
 import ./scheduler
-
-// A made-up value that's narrower than 64 bits could be one that a script gives later, which the
-// model can't foresee. So a narrow bank gets one kind of write or the other.
-type Writes = given | made_up | both
-
-data BankPlan { registers: Int, bits: Int, writes: Writes }
-
-fn BankPlan.size(self) -> Int { @registers * @bits / 8 }
-
-data Registers { bank: Int, first: Int, last: Int, spelling: Text }
-
-type Step =
-  | load(Registers)
-  | store(Registers, Int?)
-  | busy(Int)
-  | pass
-  | go(Int)
-  | again(Int, List<Step>)
-  | stop
-
-data TaskPlan { on: Int?, steps: List<Step> }
-
-// The settings start as README.md's defaults, and `settings` has the lines that change them.
-data Plan {
-  settings: Text = "",
-  cores: Int = 1,
-  quantum: Int = 100,
-  at_least: Int = 2,
-  of_last: Int = 3,
-  banks: List<BankPlan> = [],
-  tasks: List<TaskPlan> = [],
-}
-
-fn random_plan(seed: u32) -> Plan {
-  var rng = random.new(seed), plan = Plan {}
-  if rng.chance(0.8) {
-    plan.cores = rng.between(1, 4)
-    plan.settings.add("cores {plan.cores}\n")
-  }
-
-  if rng.chance(0.8) {
-    plan.quantum = rng.between(1, 6)
-    plan.settings.add("quantum {plan.quantum}\n")
-  }
-
-  // A long window only matters to a task with more stints than that.
-  is_long = rng.chance(0.2)
-  if is_long or rng.chance(0.8) {
-    plan.of_last = if is_long { min(rng.between(5, 80), 64) } else { rng.between(1, 4) }
-    plan.at_least = rng.between(0, plan.of_last)
-    plan.settings.add("habit {plan.at_least} of {plan.of_last}\n")
-  }
-
-  plan.banks = List.filled_by(rng.between(0, 4), _ => random_bank(edit rng))
-  for _ in 0..rng.between(1, if is_long { 3 } else { 6 }) {
-    on: Int? = if rng.chance(0.5) { rng.below(plan.cores) } else { none }
-
-    // The phases give a task time to form habits, and then to lose them.
-    phases = List.filled_by(rng.between(1, 2), _ => if is_long {
-      Step.again(rng.between(1, 80), random_steps(edit rng, plan, depth: 0) + [Step.pass])
-    } else {
-      Step.again(rng.between(1, 6), random_steps(edit rng, plan, depth: 2))
-    })
-
-    plan.tasks.push(TaskPlan { on, steps: if rng.chance(0.05) { [] } else { phases } })
-  }
-
-  plan
-}
-
-fn random_bank(edit rng: random.Rng) -> BankPlan {
-  bits = [8, 24, 64, 72, 512][rng.below(5)]
-  writes: Writes = if bits >= 64 { :both } else if rng.chance(0.5) { :given } else { :made_up }
-  BankPlan { registers: rng.between(1, 5), bits, writes }
-}
-
-fn random_steps(edit rng: random.Rng, plan: Plan, depth: Int) -> List<Step> {
-  List.filled_by(rng.between(1, 2 + 3 * max(depth, 1)), _ => random_step(edit rng, plan, depth))
-}
-
-fn random_step(edit rng: random.Rng, plan: Plan, depth: Int) -> Step {
-  match rng.between(if plan.banks.is_empty() { 4 } else { 0 }, 7) {
-    0 | 1 => :load(random_registers(edit rng, plan))
-    2 | 3 => {
-      registers = random_registers(edit rng, plan)
-      writes = plan.banks[registers.bank].writes
-      is_given = writes is :given or (writes is :both and rng.chance(0.6))
-      :store(registers, if is_given { rng.below(2) } else { none })
-    }
-    4 => :busy(rng.between(1, if plan.quantum == 100 and depth == 2 { 150 } else { 9 }))
-    5 => :pass
-    6 if depth > 0 => :again(rng.between(1, 3), random_steps(edit rng, plan, depth - 1))
-    else => :go(rng.below(plan.cores))
-  }
-}
-
-fn random_registers(edit rng: random.Rng, plan: Plan) -> Registers {
-  bank = rng.below(plan.banks.size)
-  highest = plan.banks[bank].registers - 1
-  first = rng.between(0, highest)
-  last = rng.between(first, highest)
-  match rng.below(4) {
-    0 => Registers { bank, first: 0, last: highest, spelling: "b{bank} all" }
-    1 => Registers { bank, first, last, spelling: "b{bank} {first}-{last}" }
-    else => Registers { bank, first, last: first, spelling: "b{bank} {first}" }
-  }
-}
-
-fn Plan.source(self) -> Text {
-  var text = @settings
-  for index, bank in @banks { text.add("bank b{index} {bank.registers} x {bank.bits}\n") }
-  for index, task in @tasks {
-    placing = task.on.map(core => " on {core}") else ""
-    text.add("task t{index}{placing}\n{script(task.steps)}end\n")
-  }
-
-  text
-}
-
-fn script(steps: [Step]) -> Text {
-  var text = ""
-  for step in steps {
-    text.add(match step {
-      :load(registers) => "read {registers.spelling}\n"
-      :store(registers, none) => "write {registers.spelling}\n"
-      :store(registers, some(value)) => "write {registers.spelling} {value}\n"
-      :busy(ticks) => "work {ticks}\n"
-      :pass => "yield\n"
-      :go(core) => "move {core}\n"
-      :again(times, body) => "repeat {times}\n{script(body)}end\n"
-      :stop => panic("only the model adds a stop")
-    })
-  }
-
-  text
-}
-
-// What the task does in each of its ticks.
-fn unroll(steps: [Step], edit ticks: Deque<Step>) {
-  for step in steps {
-    match step {
-      :again(times, body) => for _ in 0..times { unroll(body, edit ticks) }
-      :busy(count) => for _ in 0..count { ticks.push_back(step) }
-      else => ticks.push_back(step)
-    }
-  }
-}
-
-data Stint { core: Int, moved: Bool, used: List<Int> = [] }
-
-data ModelBank {
-  size: Int,
-  values: List<Int>,
-  core: Int? = none,
-  changed: Bool = false,
-  cost: Cost = Cost {},
-}
-
-data ModelTask { ticks: Deque<Step>, banks: List<ModelBank>, stints: List<Stint> = [] }
-
-// The task at the front of the queue is the one that runs.
-data ModelCore { queue: List<Int> = [], is_switched_in: Bool = false, ticks_used: Int = 0 }
-
-data Model {
-  plan: Plan,
-  policy: Str,
-  tasks: List<ModelTask>,
-  cores: List<ModelCore>,
-  reads: Int = 0,
-}
-
-fn run_model(plan: Plan, policy: Str) -> Model {
-  var model = Model { plan, policy, tasks: [], cores: List.filled(plan.cores, ModelCore {}) }
-  banks =
-    plan.banks.map(bank => ModelBank { size: bank.size(), values: List.filled(bank.registers, 0) })
-  for index, task in plan.tasks {
-    var ticks = Deque<Step>()
-    unroll(task.steps, edit ticks)
-    ticks.push_back(:stop)
-    model.tasks.push(ModelTask { ticks, banks })
-    model.cores[task.on else (index % plan.cores)].queue.push(index)
-  }
-
-  while model.cores.any(core => not core.queue.is_empty()) {
-    for core in 0..plan.cores {
-      if not model.cores[core].queue.is_empty() { model.tick(core) }
-    }
-  }
-
-  model
-}
-
-fn Model.tick(edit self, core: Int) {
-  if @cores[core].ticks_used == @plan.quantum {
-    @cores[core].ticks_used = 0
-    if @cores[core].queue.size > 1 { @requeue(core, core) }
-  }
-
-  task = @cores[core].queue[0]
-  if not @cores[core].is_switched_in { @switch_in(core, task) }
-  @cores[core].ticks_used += 1
-  match @tasks[task].ticks.remove(0) {
-    :load(registers) => {
-      @use_bank(core, task, registers.bank)
-      @reads += 1
-    }
-    :store(registers, given) => {
-      @use_bank(core, task, registers.bank)
-      edit state = @tasks[task].banks[registers.bank]
-      for register in registers.first..=registers.last {
-        value = given else (state.values[register] + 2)  // Given values are 0 or 1.
-        if value != state.values[register] { state.changed = true }
-        state.values[register] = value
-      }
-    }
-    :busy(_) => {}
-    :again(_, _) => panic("repeats are unrolled")
-    :go(other) if other != core => @requeue(core, other)
-    :pass | :go(_) => @cores[core].ticks_used = @plan.quantum
-    :stop => {
-      @cores[core] = ModelCore { queue: @cores[core].queue[1..] }
-      for edit state in @tasks[task].banks { state.core = none }
-    }
-  }
-}
-
-fn Model.is_early(self, task: Int, happened: fn(Stint) -> Bool) -> Bool {
-  is_habit = @tasks[task].stints.last_items(@plan.of_last).count(happened) >= @plan.at_least
-  @policy == "eager" or (@policy == "adaptive" and is_habit)
-}
-
-fn Model.switch_in(edit self, core: Int, task: Int) {
-  for bank in 0..@plan.banks.size {
-    if @is_early(task, stint => stint.used.has(bank)) { @bring(core, task, bank) }
-  }
-
-  moved = @tasks[task].stints.last() is some(last) and last.core != core
-  @tasks[task].stints.push(Stint { core, moved })
-  @cores[core].is_switched_in = true
-}
-
-fn Model.requeue(edit self, from: Int, to: Int) {
-  task = @cores[from].queue[0]
-  @cores[from] = ModelCore { queue: @cores[from].queue[1..] }
-  @cores[to].queue.push(task)
-  if @is_early(task, stint => stint.moved) {
-    for edit state in @tasks[task].banks { state.save() }
-  }
-}
-
-fn Model.use_bank(edit self, core: Int, task: Int, bank: Int) {
-  edit user = @tasks[task]
-  user.stints[user.stints.size - 1].used.push(bank)
-  if user.banks[bank].core != core { user.banks[bank].cost.traps += 1 }
-  @bring(core, task, bank)
-}
-
-fn Model.bring(edit self, core: Int, task: Int, bank: Int) {
-  if @tasks[task].banks[bank].core == core { return }
-  for edit other in @tasks {
-    if other.banks[bank].core == core {
-      other.banks[bank].save()
-      other.banks[bank].core = none
-    }
-  }
-
-  edit state = @tasks[task].banks[bank]
-  if state.changed { state.cost.fetches += 1 }
-  state.save()
-  state.core = core
-  if state.cost.memory > 0 {
-    state.cost.bytes_restored += state.size
-  } else {
-    state.cost.bytes_zeroed += state.size
-  }
-}
-
-fn ModelBank.save(edit self) {
-  if not @changed { return }
-  @changed = false
-  @cost.bytes_saved += @size
-  @cost.memory = @size
-}
 
 test "every cost agrees with the model" (seed: u32) {
   plan = random_plan(seed)

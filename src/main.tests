@@ -1,5 +1,6 @@
 // These tests run the real main on a simulated machine.
 import server/scenarios { CommandResult, run_command }
+import ./model { expected_report, random_plan }
 
 // Ann writes vec, Bo takes it over, and Ann changes it again and moves with it still on core 0.
 const sample = """
@@ -60,6 +61,23 @@ test "the whole report, as worked out by hand" with scenarios {
     expect run_command("sample") == CommandResult { stdout: expected }
     expect run_command("", input: sample) == CommandResult { stdout: expected }
     expect run_command("-", input: sample) == CommandResult { stdout: expected }
+  })
+}
+
+test "the printed report agrees with the model" (seed: u32, chosen: [Bool; 3]) with scenarios {
+  plan = random_plan(seed)
+  all: List<Str> = ["eager", "lazy", "adaptive"]
+  var named = List<Str>()
+  for index, name in all {
+    if chosen[index] { named.push(name) }
+  }
+
+  with_tool(() => {
+    arguments = named.reversed().map(name => "-p {name}").join(" ")
+    output = run_command(arguments, input: plan.source())
+    expect output.exit_code == 0 and output.stderr == ""
+    expect output.stdout.split('\n').map(line => line.words().list().join(" ")).join("\n")
+      == expected_report(plan, if named.is_empty() { all } else { named })
   })
 }
 

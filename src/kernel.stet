@@ -12,9 +12,34 @@ pub type Kernel {
   habit: Habit,
   tasks: List<TaskRecord>,
 }
+  claim @tasks.size == @machine.task_count()
+  claim every record in @tasks { record.banks.size == @machine.bank_sizes.size }
+  claim every method {
+    @policy == old @policy and @machine.counted_every_load(old @machine)
+  }
+  claim every method except [touch, read, write] { @took_no_trap(old self) }
+
+spec fn Kernel.took_no_trap(self, before: Kernel) -> Bool {
+  every t in 0..@machine.task_count() {
+    every b in 0..@machine.bank_sizes.size { @traps(t, b) == before.traps(t, b) }
+  }
+}
+
+// This use of a bank took one trap if the core didn't hold it for the task, and no other took any.
+spec fn Kernel.counted_trap(self, before: Kernel, core: Core, task: Task, bank: Bank) -> Bool {
+  was_missing = not before.machine.is_loaded(core, task, bank)
+  every t in 0..@machine.task_count() {
+    every b in 0..@machine.bank_sizes.size {
+      @traps(t, b) == before.traps(t, b) + Int(t == task and b == bank and was_missing)
+    }
+  }
+}
 
 pub fn Kernel.new(take machine: Machine, policy: Policy, habit: Habit) -> Kernel {
-  claim identical(result.machine, old machine)
+  claim identical(result.machine, old machine) and result.policy == policy
+  claim every task in 0..result.machine.task_count() {
+    every bank in 0..result.machine.bank_sizes.size { result.traps(task, bank) == 0 }
+  }
 
   record = TaskRecord { banks: List.filled(machine.bank_sizes.size, BankUse {}) }
   tasks = List.filled(machine.task_count(), record)
@@ -26,6 +51,7 @@ pub fn Kernel.traps(self, task: Task, bank: Bank) -> Int { @tasks[task].banks[ba
 pub fn Kernel.switch_in(edit self, core: Core, task: Task) {
   require core < @machine.core_count() and task < @machine.task_count()
   claim @machine.only_moved_state(old @machine)
+  claim if @policy is :lazy { identical(@machine, old @machine) }
 
   edit record = @tasks[task]
   record.moves.begin_stint()
@@ -33,6 +59,11 @@ pub fn Kernel.switch_in(edit self, core: Core, task: Task) {
   record.last_core = core
 
   for bank in 0..@machine.bank_sizes.size {
+    invariant @machine.counted_every_load(old @machine)
+    invariant every t in 0..@machine.task_count() {
+      every b in bank..@machine.bank_sizes.size { @machine.left_alone(old @machine, t, b) }
+    }
+
     edit history = record.banks[bank].history
     if @policy.acts_early(history, @habit) { @machine.load(core, task, bank) }
     history.begin_stint()
@@ -42,6 +73,7 @@ pub fn Kernel.switch_in(edit self, core: Core, task: Task) {
 pub fn Kernel.switch_out(edit self, task: Task) {
   require task < @machine.task_count()
   claim @machine.only_moved_state(old @machine)
+  claim if @policy is :lazy { identical(@machine, old @machine) }
 
   if not @policy.acts_early(@tasks[task].moves, @habit) { return }
   for bank in 0..@machine.bank_sizes.size { @machine.save(task, bank) }
@@ -58,6 +90,7 @@ pub fn Kernel.exit(edit self, task: Task) {
 fn Kernel.touch(edit self, core: Core, task: Task, bank: Bank) {
   require @machine.has(core, task, bank)
   claim @machine.only_moved_state(old @machine) and @machine.is_loaded(core, task, bank)
+  claim @counted_trap(old self, core, task, bank)
 
   edit bank_use = @tasks[task].banks[bank]
   bank_use.history.mark()
@@ -72,6 +105,7 @@ pub fn Kernel.read(edit self, core: Core, task: Task, bank: Bank, start: Size, e
   require @machine.has(core, task, bank)
   claim @machine.only_moved_state(old @machine)
   claim every at, byte in out { byte == (old @machine).value(task, bank, start + at) }
+  claim @counted_trap(old self, core, task, bank)
 
   @touch(core, task, bank)
   out.copy_from(@machine.read(core, bank)[start..start + out.size])
@@ -81,6 +115,7 @@ pub fn Kernel.write(edit self, core: Core, task: Task, bank: Bank, start: Size, 
   require @machine.has(core, task, bank)
   claim @machine.has_shape_of(old @machine)
   claim @machine.has_written(old @machine, task, bank, start, bytes)
+  claim @counted_trap(old self, core, task, bank)
 
   // Only the bank that's written can turn dirty, and only if one of its bytes changes.
   claim every t in 0..@machine.task_count() {

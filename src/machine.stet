@@ -67,6 +67,10 @@ pub type Machine {
     }
   }
 
+  // No bank gets onto a core without being counted, and nothing else is counted.
+  claim every pub method { @counted_every_load(old self) }
+  claim every pub method except [load] { SaveArea.restore never called }
+
 pub fn Machine.core_count(self) -> Size { @registers.size }
 pub fn Machine.task_count(self) -> Size { @placements.size }
 
@@ -79,6 +83,8 @@ pub spec fn Machine.has_shape_of(self, other: Machine) -> Bool {
     and @task_count() == other.task_count()
     and @bank_sizes == other.bank_sizes
 }
+
+pub spec fn Machine.core_of(self, task: Int, bank: Int) -> Core? { @placements[task][bank].core }
 
 // A byte of a task's bank, wherever that bank is now.
 pub spec fn Machine.value(self, task: Int, bank: Int, at: Int) -> u8 {
@@ -143,6 +149,35 @@ pub spec fn Machine.only_moved_state(self, before: Machine) -> Bool {
   @has_shape_of(before) and @keeps_values_of(before) and @saved_only_dirty_banks(before)
 }
 
+// A bank that has arrived on a core was restored if it has ever been saved, and otherwise cleared.
+// It was also fetched if it was dirty where it came from.
+pub spec fn Machine.counted_load(self, before: Machine, task: Task, bank: Bank) -> Bool {
+  has_arrived = @core_of(task, bank) is some(core) and before.core_of(task, bank) != core
+  now = @loads(task, bank)
+  was = before.loads(task, bank)
+  now.restores == was.restores + Int(has_arrived and @saves(task, bank) > 0)
+    and now.clears == was.clears + Int(has_arrived and @saves(task, bank) == 0)
+    and now.fetches == was.fetches + Int(has_arrived and before.is_dirty(task, bank))
+}
+
+pub spec fn Machine.counted_every_load(self, before: Machine) -> Bool {
+  @has_shape_of(before) and every t in 0..@task_count() {
+    every b in 0..@bank_sizes.size { @counted_load(before, t, b) }
+  }
+}
+
+// The bank hasn't been moved, saved or loaded, and hasn't turned dirty or clean.
+pub spec fn Machine.left_alone(self, before: Machine, task: Task, bank: Bank) -> Bool {
+  @placements[task][bank] == before.placements[task][bank]
+    and @saves(task, bank) == before.saves(task, bank)
+}
+
+spec fn Machine.left_all_but(self, before: Machine, task: Task, bank: Bank) -> Bool {
+  every t in 0..@task_count() {
+    every b in 0..@bank_sizes.size { (t == task and b == bank) or @left_alone(before, t, b) }
+  }
+}
+
 pub fn Machine.new(bank_sizes: [Size], cores: Size, tasks: Size) -> Machine {
   claim result.bank_sizes == bank_sizes
     and result.core_count() == cores
@@ -150,7 +185,9 @@ pub fn Machine.new(bank_sizes: [Size], cores: Size, tasks: Size) -> Machine {
   claim every task in 0..tasks {
     every bank, size in bank_sizes {
       not result.is_dirty(task, bank)
+        and result.core_of(task, bank) is none
         and result.saves(task, bank) == 0
+        and result.loads(task, bank) == Loads { restores: 0, clears: 0, fetches: 0 }
         and every at in 0..size { result.value(task, bank, at) == 0 }
     }
   }
@@ -182,6 +219,8 @@ pub fn Machine.save(edit self, task: Task, bank: Bank) {
   proved require task < @task_count() and bank < @bank_sizes.size
   claim @only_moved_state(old self)
   claim not @is_dirty(task, bank) and @registers == old @registers
+  claim @left_all_but(old self, task, bank)
+    and @core_of(task, bank) == (old self).core_of(task, bank)
 
   edit placement = @placements[task][bank]
   if placement.is_dirty and placement.core is some(core) {
@@ -194,6 +233,8 @@ pub fn Machine.save(edit self, task: Task, bank: Bank) {
 fn Machine.evict(edit self, task: Task, bank: Bank) {
   proved require task < @task_count() and bank < @bank_sizes.size
   claim @only_moved_state(old self)
+  claim @left_all_but(old self, task, bank) and @core_of(task, bank) is none
+  claim @loads(task, bank) == (old self).loads(task, bank)
   claim every core, row in old @registers {
     @registers[core][bank].owner == if row[bank].owner == task { none } else { row[bank].owner }
   }
@@ -206,6 +247,19 @@ fn Machine.evict(edit self, task: Task, bank: Bank) {
 pub fn Machine.load(edit self, core: Core, task: Task, bank: Bank) {
   proved require @has(core, task, bank)
   claim @only_moved_state(old self) and @is_loaded(core, task, bank)
+  claim SaveArea.restore.calls.size == Int((old self).core_of(task, bank) != core)
+
+  // The only other bank that's disturbed is the one that was in the way.
+  claim every t in 0..@task_count() {
+    every b in 0..@bank_sizes.size {
+      (t == task and b == bank)
+        or if b == bank and (old self).core_of(t, b) == core {
+          @core_of(t, b) is none
+        } else {
+          @left_alone(old self, t, b)
+        }
+    }
+  }
 
   if @is_loaded(core, task, bank) { return }
   if @registers[core][bank].owner is some(other) { @evict(other, bank) }
@@ -214,6 +268,7 @@ pub fn Machine.load(edit self, core: Core, task: Task, bank: Bank) {
   // date, when it moved back.
   is_fetch = @is_dirty(task, bank)
   @evict(task, bank)
+  prove @only_moved_state(old self)
   @restore(core, task, bank, is_fetch)
 }
 
@@ -221,6 +276,7 @@ fn Machine.restore(edit self, core: Core, task: Task, bank: Bank, is_fetch: Bool
   proved require @has(core, task, bank)
   proved require @registers[core][bank].owner is none and @placements[task][bank].core is none
   claim @only_moved_state(old self) and @is_loaded(core, task, bank)
+  claim @left_all_but(old self, task, bank)
 
   edit held = @registers[core][bank]
   edit placement = @placements[task][bank]

@@ -11,8 +11,41 @@ pub data Cost {
   memory: Int = 0,
 }
 
+pub type Column = saved | restored | zeroed | traps | fetches | memory
+
+pub spec fn Cost.figure(self, column: Column) -> Int {
+  match column {
+    :saved => @bytes_saved
+    :restored => @bytes_restored
+    :zeroed => @bytes_zeroed
+    :traps => @traps
+    :fetches => @fetches
+    :memory => @memory
+  }
+}
+
+// What one task's bank really took. Banks move whole.
+pub spec fn taken(kernel: Kernel, task: Int, bank: Int, column: Column) -> Int {
+  machine = kernel.machine
+  if not (0 <= task < machine.task_count() and 0 <= bank < machine.bank_sizes.size) { return 0 }
+  match column {
+    :saved => machine.saves(task, bank) * machine.bank_sizes[bank]
+    :restored => machine.loads(task, bank).restores * machine.bank_sizes[bank]
+    :zeroed => machine.loads(task, bank).clears * machine.bank_sizes[bank]
+    :traps => kernel.traps(task, bank)
+    :fetches => machine.loads(task, bank).fetches
+    :memory => machine.room(task, bank)
+  }
+}
+
+pub spec fn taken_by_task(kernel: Kernel, task: Int, column: Column) -> Int {
+  range_list(0, kernel.machine.bank_sizes.size).sum(bank => taken(kernel, task, bank, column))
+}
+
 // A save is charged to the task whose values it keeps, even if another task's trap caused it.
 pub fn Cost.of(kernel: Kernel, task: Task, bank: Bank) -> Cost {
+  claim every column: Column { result.figure(column) == taken(kernel, task, bank, column) }
+
   size = kernel.machine.bank_sizes[bank]
   saves = kernel.machine.saves(task, bank)
   loads = kernel.machine.loads(task, bank)
@@ -26,19 +59,71 @@ pub fn Cost.of(kernel: Kernel, task: Task, bank: Bank) -> Cost {
   }
 }
 
-pub fn Cost.total(count: Size, part: fn(Size) -> Cost) -> Cost {
+pub fn Cost.of_bank(kernel: Kernel, bank: Bank) -> Cost {
+  require bank < kernel.machine.bank_sizes.size
+  claim every column: Column {
+    result.figure(column)
+      == range_list(0, kernel.machine.task_count()).sum(task => taken(kernel, task, bank, column))
+  }
+
   var total = Cost {}
-  for index in 0..count {
-    cost = part(index)
-    total.bytes_saved += cost.bytes_saved
-    total.bytes_restored += cost.bytes_restored
-    total.bytes_zeroed += cost.bytes_zeroed
-    total.traps += cost.traps
-    total.fetches += cost.fetches
-    total.memory += cost.memory
+  for task in 0..kernel.machine.task_count() {
+    invariant every column: Column {
+      total.figure(column) == range_list(0, task).sum(done => taken(kernel, done, bank, column))
+    }
+
+    total.add(Cost.of(kernel, task, bank))
   }
 
   total
+}
+
+pub fn Cost.of_task(kernel: Kernel, task: Task) -> Cost {
+  require task < kernel.machine.task_count()
+  claim every column: Column { result.figure(column) == taken_by_task(kernel, task, column) }
+
+  var total = Cost {}
+  for bank in 0..kernel.machine.bank_sizes.size {
+    invariant every column: Column {
+      total.figure(column) == range_list(0, bank).sum(done => taken(kernel, task, done, column))
+    }
+
+    total.add(Cost.of(kernel, task, bank))
+  }
+
+  // The area is measured, so that this stays right if it's ever given a header or padding.
+  Cost { ..total, memory: kernel.machine.save_area_size(task) }
+}
+
+pub fn Cost.of_run(kernel: Kernel) -> Cost {
+  claim every column: Column {
+    result.figure(column)
+      == range_list(0, kernel.machine.task_count()).sum(task => taken_by_task(kernel, task, column))
+  }
+
+  var total = Cost {}
+  for task in 0..kernel.machine.task_count() {
+    invariant every column: Column {
+      total.figure(column) == range_list(0, task).sum(done => taken_by_task(kernel, done, column))
+    }
+
+    total.add(Cost.of_task(kernel, task))
+  }
+
+  total
+}
+
+fn Cost.add(edit self, other: Cost) {
+  claim every column: Column {
+    @figure(column) == (old self).figure(column) + other.figure(column)
+  }
+
+  @bytes_saved += other.bytes_saved
+  @bytes_restored += other.bytes_restored
+  @bytes_zeroed += other.bytes_zeroed
+  @traps += other.traps
+  @fetches += other.fetches
+  @memory += other.memory
 }
 
 // Zeroing a bank doesn't touch memory, so it moves nothing.

@@ -209,7 +209,17 @@ pub fn Machine.is_loaded(self, core: Core, task: Task, bank: Bank) -> Bool {
 pub fn Machine.is_dirty(self, task: Task, bank: Bank) -> Bool { @placements[task][bank].is_dirty }
 pub fn Machine.saves(self, task: Task, bank: Bank) -> Int { @areas[task].saves(bank) }
 pub fn Machine.loads(self, task: Task, bank: Bank) -> Loads { @placements[task][bank].loads }
-pub fn Machine.save_area_size(self, task: Task) -> Size { @areas[task].size_in_bytes() }
+
+// The room that a bank takes in the task's save area.
+pub spec fn Machine.room(self, task: Int, bank: Int) -> Int {
+  if @areas[task].saves(bank) > 0 { @bank_sizes[bank] } else { 0 }
+}
+
+pub fn Machine.save_area_size(self, task: Task) -> Size {
+  claim result == range_list(0, @bank_sizes.size).sum(bank => @room(task, bank))
+
+  @areas[task].size_in_bytes()
+}
 
 // What an instruction on this core sees.
 pub fn Machine.read(self, core: Core, bank: Bank) -> [u8] { @registers[core][bank].bytes }

@@ -27,8 +27,8 @@ pub fn format(workload: Workload, runs: [FinishedRun]) -> Text {
   sections = [
     introduction(workload, runs[0]),
     totals(runs),
-    breakdown("bank", workload.banks.map(bank => bank.name), runs, bank_cost),
-    breakdown("task", workload.tasks.map(task => task.name), runs, task_cost),
+    breakdown("bank", workload.banks.map(bank => bank.name), runs, Cost.of_bank),
+    breakdown("task", workload.tasks.map(task => task.name), runs, Cost.of_task),
   ]
 
   sections.join("\n")
@@ -51,7 +51,7 @@ fn introduction(workload: Workload, run: FinishedRun) -> Text {
 fn totals(runs: [FinishedRun]) -> Text {
   var rows: List<List<Text>> = [["policy", "moved/switch"] + cost_headings]
   for run in runs {
-    cost = Cost.total(run.kernel.machine.task_count(), task => task_cost(run.kernel, task))
+    cost = Cost.of_run(run.kernel)
     tenths = tenths_per_switch(cost.bytes_moved(), run.switches)
     rows.push([run.kernel.policy.name, "{tenths / 10}.{tenths % 10}"] + cost_cells(cost))
   }
@@ -83,17 +83,6 @@ fn breakdown(
   }
 
   format_table(rows, label_columns: 2)
-}
-
-fn bank_cost(kernel: Kernel, bank: Size) -> Cost {
-  Cost.total(kernel.machine.task_count(), task => Cost.of(kernel, task, bank))
-}
-
-fn task_cost(kernel: Kernel, task: Size) -> Cost {
-  cost = Cost.total(kernel.machine.bank_sizes.size, bank => Cost.of(kernel, task, bank))
-
-  // The area is measured, so that this stays right if it's ever given a header or padding.
-  Cost { ..cost, memory: kernel.machine.save_area_size(task) }
 }
 
 fn format_table(rows: [List<Text>], label_columns: Int) -> Text {

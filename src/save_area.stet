@@ -44,7 +44,12 @@ pub fn SaveArea.new(bank_sizes: [Size]) -> SaveArea {
   SaveArea { bytes: [], slots: bank_sizes.map(size => Slot { size }) }
 }
 
-pub fn SaveArea.size_in_bytes(self) -> Size { @bytes.size }
+pub fn SaveArea.size_in_bytes(self) -> Size {
+  claim result
+    == range_list(0, @bank_count()).sum(b => if @saves(b) > 0 { @bank_size(b) } else { 0 })
+
+  @bytes.size
+}
 
 // How many times the bank has been stored here.
 pub fn SaveArea.saves(self, bank: Int) -> Int { @slots[bank].saves }

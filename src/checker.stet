@@ -34,6 +34,9 @@ pub fn Checker.write(
   span: Span,
   value: u64?,
 ) {
+  proved require kernel.is_at(task, :running(core))
+  claim kernel.stages == old kernel.stages and kernel.machine.has_shape_of(old kernel.machine)
+
   edit bank = @written[task][span.bank]
   bank.grow_to(span.end, 0)
   edit bytes = bank[span.start..span.end]
@@ -51,6 +54,9 @@ pub fn Checker.write(
 }
 
 pub fn Checker.read(edit self, edit kernel: Kernel, core: Core, task: Task, span: Span) {
+  proved require kernel.is_at(task, :running(core))
+  claim kernel.stages == old kernel.stages and kernel.machine.has_shape_of(old kernel.machine)
+
   edit bank = @written[task][span.bank]
   bank.grow_to(span.end, 0)
   expected = bank[span.start..span.end]

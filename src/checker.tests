@@ -7,7 +7,9 @@ const both_registers = Span { bank: 0, start: 0, end: 20 }
 fn new_checker() -> Checker { Checker.new(parser.parse("bank x87 2 x 80\ntask a\nend")) }
 
 fn new_kernel() -> Kernel {
-  Kernel.new(Machine.new([20], cores: 1, tasks: 1), :lazy, Habit {})
+  var kernel = Kernel.new(Machine.new([20], cores: 1, tasks: 1), :lazy, Habit {})
+  kernel.switch_in(0, 0)
+  kernel
 }
 
 test "a value fills each lane of each register" {
@@ -33,6 +35,7 @@ test "a made-up value always changes an 8-bit register" {
   var checker = Checker.new(parser.parse("bank flags 1 x 8\ntask a\nend"))
   var kernel = Kernel.new(Machine.new([1], cores: 1, tasks: 1), :eager, Habit {})
   for _ in 0..2000 {
+    kernel.switch_in(0, 0)
     checker.write(edit kernel, 0, 0, Span { bank: 0, start: 0, end: 1 }, none)
     kernel.switch_out(0)
   }

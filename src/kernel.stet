@@ -6,18 +6,28 @@ type BankUse { history: History = History.new(), traps: Int = 0 }
 
 type TaskRecord { banks: List<BankUse>, last_core: Core? = none, moves: History = History.new() }
 
+pub type Stage = stopped | running(Core) | exited
+
+// The scheduler has to prove that it calls each operation at the right stage. So a task only uses a
+// bank on the core where it's switched in, and is never heard from after its exit.
 pub type Kernel {
   pub readonly machine: Machine,
   pub readonly policy: Policy,
   habit: Habit,
   tasks: List<TaskRecord>,
+  pub readonly stages: ProofOnly<List<Stage>>,  // by task
 }
-  claim @tasks.size == @machine.task_count()
+  claim @tasks.size == @machine.task_count() and @stages.size == @machine.task_count()
   claim every record in @tasks { record.banks.size == @machine.bank_sizes.size }
   claim every method {
     @policy == old @policy and @machine.counted_every_load(old @machine)
   }
+  claim every method except [switch_in, switch_out, exit] { @stages == old @stages }
   claim every method except [touch, read, write] { @took_no_trap(old self) }
+
+pub spec fn Kernel.is_at(self, task: Int, stage: Stage) -> Bool {
+  0 <= task < @stages.size and @stages[task] == stage
+}
 
 spec fn Kernel.took_no_trap(self, before: Kernel) -> Bool {
   every t in 0..@machine.task_count() {
@@ -37,22 +47,27 @@ spec fn Kernel.counted_trap(self, before: Kernel, core: Core, task: Task, bank: 
 
 pub fn Kernel.new(take machine: Machine, policy: Policy, habit: Habit) -> Kernel {
   claim identical(result.machine, old machine) and result.policy == policy
+  claim every stage in result.stages { stage is :stopped }
   claim every task in 0..result.machine.task_count() {
     every bank in 0..result.machine.bank_sizes.size { result.traps(task, bank) == 0 }
   }
 
   record = TaskRecord { banks: List.filled(machine.bank_sizes.size, BankUse {}) }
   tasks = List.filled(machine.task_count(), record)
-  Kernel { machine, policy, habit, tasks }
+  spec stages = tasks.map(_ => Stage.stopped)
+  Kernel { machine, policy, habit, tasks, stages: proof_only(stages) }
 }
 
 pub fn Kernel.traps(self, task: Task, bank: Bank) -> Int { @tasks[task].banks[bank].traps }
 
 pub fn Kernel.switch_in(edit self, core: Core, task: Task) {
   require core < @machine.core_count() and task < @machine.task_count()
+  proved require @is_at(task, :stopped) and every stage in @stages { stage != :running(core) }
+  claim @stages == (old @stages).with_item_at(task, :running(core))
   claim @machine.only_moved_state(old @machine)
   claim if @policy is :lazy { identical(@machine, old @machine) }
 
+  @stages = proof_only(@stages.with_item_at(task, :running(core)))
   edit record = @tasks[task]
   record.moves.begin_stint()
   if record.last_core is some(last) and last != core { record.moves.mark() }
@@ -72,23 +87,30 @@ pub fn Kernel.switch_in(edit self, core: Core, task: Task) {
 
 pub fn Kernel.switch_out(edit self, task: Task) {
   require task < @machine.task_count()
+  proved require @stages.get(task) is some(:running(_))
+  claim @stages == (old @stages).with_item_at(task, :stopped)
   claim @machine.only_moved_state(old @machine)
   claim if @policy is :lazy { identical(@machine, old @machine) }
 
+  @stages = proof_only(@stages.with_item_at(task, :stopped))
   if not @policy.acts_early(@tasks[task].moves, @habit) { return }
   for bank in 0..@machine.bank_sizes.size { @machine.save(task, bank) }
 }
 
 pub fn Kernel.exit(edit self, task: Task) {
   require task < @machine.task_count()
+  proved require @stages.get(task) is some(:running(_))
+  claim @stages == (old @stages).with_item_at(task, :exited)
   claim @machine.only_discarded(old @machine, task)
 
+  @stages = proof_only(@stages.with_item_at(task, :exited))
   for bank in 0..@machine.bank_sizes.size { @machine.discard(task, bank) }
 }
 
 // A bank is only enabled for the task whose values it holds. Any other task's use of it traps.
 fn Kernel.touch(edit self, core: Core, task: Task, bank: Bank) {
   require @machine.has(core, task, bank)
+  proved require @is_at(task, :running(core))
   claim @machine.only_moved_state(old @machine) and @machine.is_loaded(core, task, bank)
   claim @counted_trap(old self, core, task, bank)
 
@@ -103,6 +125,7 @@ fn Kernel.touch(edit self, core: Core, task: Task, bank: Bank) {
 // Fills `out` from the bank, for an instruction of this task that's running on this core.
 pub fn Kernel.read(edit self, core: Core, task: Task, bank: Bank, start: Size, edit out: [u8]) {
   require @machine.has(core, task, bank)
+  proved require @is_at(task, :running(core))
   claim @machine.only_moved_state(old @machine)
   claim every at, byte in out { byte == (old @machine).value(task, bank, start + at) }
   claim @counted_trap(old self, core, task, bank)
@@ -113,6 +136,7 @@ pub fn Kernel.read(edit self, core: Core, task: Task, bank: Bank, start: Size, e
 
 pub fn Kernel.write(edit self, core: Core, task: Task, bank: Bank, start: Size, bytes: [u8]) {
   require @machine.has(core, task, bank)
+  proved require @is_at(task, :running(core))
   claim @machine.has_shape_of(old @machine)
   claim @machine.has_written(old @machine, task, bank, start, bytes)
   claim @counted_trap(old self, core, task, bank)

@@ -35,6 +35,31 @@ type Scheduler {
   switches: Int = 0,
   moves: Int = 0,
 }
+  // The cores and the kernel agree about which task is running where.
+  claim every core, state in @cores {
+    if state.running is some(task) { @kernel.is_at(task, :running(core)) }
+  }
+  claim every task, stage in @kernel.stages {
+    if stage is :running(core) { core < @cores.size and @cores[core].running == task }
+  }
+
+  // A task that's waiting isn't running, hasn't exited, and has just one place in one queue.
+  claim every state in @cores {
+    every task in state.waiting.items() { @kernel.is_at(task, :stopped) }
+  }
+  claim every a, first in @cores {
+    every b, second in @cores {
+      every i, task in first.waiting.items() {
+        every j, other in second.waiting.items() { task != other or (a == b and i == j) }
+      }
+    }
+  }
+
+spec fn Scheduler.is_waiting(self, task: Int) -> Bool {
+  any state in @cores {
+    any other in state.waiting.items() { other == task }
+  }
+}
 
 // Fails at the first read that isn't what the task last wrote.
 pub fn run(workload: Workload, policy: Policy) -> FinishedRun {
@@ -59,6 +84,10 @@ fn Scheduler.new(workload: Workload, policy: Policy) -> Scheduler {
   }
 
   for task, script in workload.tasks {
+    invariant every later in task..workload.tasks.size {
+      scheduler.kernel.is_at(later, :stopped) and not scheduler.is_waiting(later)
+    }
+
     scheduler.enqueue(task, Event { tick: 0, core: script.first_core })
   }
 
@@ -66,6 +95,11 @@ fn Scheduler.new(workload: Workload, policy: Policy) -> Scheduler {
 }
 
 fn Scheduler.enqueue(edit self, task: Task, arrival: Event) {
+  proved require @kernel.is_at(task, :stopped) and not @is_waiting(task)
+  claim every other: Task {
+    other == task or (old self).is_waiting(other) or not @is_waiting(other)
+  }
+
   edit state = @cores[arrival.core]
   state.waiting.push_back(task)
   if state.is_idle {
@@ -104,6 +138,8 @@ fn Scheduler.begin_turn(edit self, core: Core, quantum: Int) {
 
 // Runs the task's next instruction, or as much as fits in its turn, and returns the ticks it took.
 fn Scheduler.execute(edit self, now: Event, task: Task, code: [Instruction]) -> Int {
+  proved require @kernel.is_at(task, :running(now.core))
+
   core = now.core
   edit progress = @tasks[task]
   instruction = code[progress.next]
@@ -138,6 +174,8 @@ fn Scheduler.execute(edit self, now: Event, task: Task, code: [Instruction]) -> 
 }
 
 fn Scheduler.migrate(edit self, now: Event, task: Task, destination: Core) {
+  proved require @kernel.is_at(task, :running(now.core))
+
   @kernel.switch_out(task)
   @cores[now.core].running = none
   @moves += 1

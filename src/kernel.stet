@@ -19,6 +19,23 @@ pub type Kernel {
 }
   claim @tasks.size == @machine.task_count() and @stages.size == @machine.task_count()
   claim every record in @tasks { record.banks.size == @machine.bank_sizes.size }
+
+  // Eager keeps all of a running task's banks on its core, and leaves no other task's dirty. So it
+  // never traps or fetches.
+  claim if @policy is :eager {
+    every task, stage in @stages {
+      every bank in 0..@machine.bank_sizes.size {
+        @tasks[task].banks[bank].traps == 0
+          and @machine.loads(task, bank).fetches == 0
+          and if stage is :running(core) {
+            @machine.core_of(task, bank) == core
+          } else {
+            not @machine.is_dirty(task, bank)
+          }
+      }
+    }
+  }
+
   claim every method {
     @policy == old @policy and @machine.counted_every_load(old @machine)
   }
@@ -46,6 +63,7 @@ spec fn Kernel.counted_trap(self, before: Kernel, core: Core, task: Task, bank: 
 }
 
 pub fn Kernel.new(take machine: Machine, policy: Policy, habit: Habit) -> Kernel {
+  proved require machine.is_unused()
   claim identical(result.machine, old machine) and result.policy == policy
   claim every stage in result.stages { stage is :stopped }
   claim every task in 0..result.machine.task_count() {

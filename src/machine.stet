@@ -178,19 +178,24 @@ spec fn Machine.left_all_but(self, before: Machine, task: Task, bank: Bank) -> B
   }
 }
 
+// Every value and count is 0, and no bank is on a core.
+pub spec fn Machine.is_unused(self) -> Bool {
+  every task in 0..@task_count() {
+    every bank, size in @bank_sizes {
+      not @is_dirty(task, bank)
+        and @core_of(task, bank) is none
+        and @saves(task, bank) == 0
+        and @loads(task, bank) == Loads { restores: 0, clears: 0, fetches: 0 }
+        and every at in 0..size { @value(task, bank, at) == 0 }
+    }
+  }
+}
+
 pub fn Machine.new(bank_sizes: [Size], cores: Size, tasks: Size) -> Machine {
   claim result.bank_sizes == bank_sizes
     and result.core_count() == cores
     and result.task_count() == tasks
-  claim every task in 0..tasks {
-    every bank, size in bank_sizes {
-      not result.is_dirty(task, bank)
-        and result.core_of(task, bank) is none
-        and result.saves(task, bank) == 0
-        and result.loads(task, bank) == Loads { restores: 0, clears: 0, fetches: 0 }
-        and every at in 0..size { result.value(task, bank, at) == 0 }
-    }
-  }
+  claim result.is_unused()
 
   Machine {
     bank_sizes,

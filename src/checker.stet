@@ -15,7 +15,31 @@ pub type Checker {
   pub readonly reads: Int,
 }
 
+// What the task last wrote to this byte of the bank, or 0 if it wrote nothing there.
+pub spec fn Checker.last_written(self, task: Int, bank: Int, at: Int) -> u8 {
+  banks = @written.get(task) else return 0
+  bytes = banks.get(bank) else return 0
+  bytes.get(at) else 0
+}
+
+// Each task that hasn't exited has exactly the values that it last wrote.
+pub spec fn Checker.agrees_with(self, kernel: Kernel) -> Bool {
+  every task, stage in kernel.stages {
+    stage is :exited or every bank, size in kernel.machine.bank_sizes {
+      every at in 0..size {
+        @last_written(task, bank, at) == kernel.machine.value(task, bank, at)
+      }
+    }
+  }
+}
+
 pub fn Checker.new(workload: Workload) -> Checker {
+  claim every task: Int {
+    every bank: Int {
+      every at: Int { result.last_written(task, bank, at) == 0 }
+    }
+  }
+
   largest_bank = workload.banks.map(bank => bank.size_in_bytes()).max() else 0
   Checker {
     register_bytes: workload.banks.map(bank => bank.register_bytes),
@@ -36,18 +60,15 @@ pub fn Checker.write(
 ) {
   proved require kernel.is_at(task, :running(core))
   claim kernel.stages == old kernel.stages and kernel.machine.has_shape_of(old kernel.machine)
+  claim if (old self).agrees_with(old kernel) { @agrees_with(kernel) }
 
   edit bank = @written[task][span.bank]
   bank.grow_to(span.end, 0)
   edit bytes = bank[span.start..span.end]
   if value is some(given) {
-    width = @register_bytes[span.bank]
-    for at in 0..bytes.size by width { fill_lanes(edit bytes[at..at + width], given, step: 0) }
+    fill_registers(edit bytes, @register_bytes[span.bank], given)
   } else {
-    // A made-up value has to be a change even in a narrow register, or saves would depend on luck.
-    first_byte = bytes[0]
-    fill_lanes(edit bytes, @rng.next(), step: 1)
-    if bytes[0] == first_byte { bytes[0] = ~first_byte }
+    make_up(edit bytes, @rng.next())
   }
 
   kernel.write(core, task, span.bank, span.start, bytes)
@@ -56,6 +77,15 @@ pub fn Checker.write(
 pub fn Checker.read(edit self, edit kernel: Kernel, core: Core, task: Task, span: Span) {
   proved require kernel.is_at(task, :running(core))
   claim kernel.stages == old kernel.stages and kernel.machine.has_shape_of(old kernel.machine)
+  claim if (old self).agrees_with(old kernel) { succeeds and @agrees_with(kernel) }
+
+  // The check lets no wrong byte through.
+  claim if succeeds {
+    every at in span.start..span.end {
+      @seen[at - span.start] == (old self).last_written(task, span.bank, at)
+        and @seen[at - span.start] == (old kernel).machine.value(task, span.bank, at)
+    }
+  }
 
   edit bank = @written[task][span.bank]
   bank.grow_to(span.end, 0)
@@ -71,12 +101,46 @@ pub fn Checker.read(edit self, edit kernel: Kernel, core: Core, task: Task, span
   fail WrongValue { task, core, bank: span.bank, register }
 }
 
+// A byte of some registers that are `width` bytes wide, and have the value in each 64-bit lane.
+pub spec fn lane_byte(value: u64, width: Int, at: Int) -> u8 {
+  if width > 0 and at >= 0 { value.le_bytes()[at % width % 8] } else { 0 }
+}
+
+fn fill_registers(edit bytes: [u8], width: Size, value: u64) {
+  claim every at, byte in bytes { byte == lane_byte(value, width, at) }
+
+  for start in 0..bytes.size by width {
+    invariant start % width == 0
+    invariant every at in 0..start { bytes[at] == lane_byte(value, width, at) }
+
+    fill_lanes(edit bytes[start..start + width], value, step: 0)
+    prove every at in start..start + width { at % width == at - start }
+  }
+}
+
+// A made-up value has to be a change even in a narrow register, or saves would depend on luck.
+fn make_up(edit bytes: [u8], seed: u64) {
+  claim bytes[0] != (old bytes)[0]
+
+  first_byte = bytes[0]
+  fill_lanes(edit bytes, seed, step: 1)
+  if bytes[0] == first_byte { bytes[0] = ~first_byte }
+}
+
 // Fills little-endian 64-bit lanes with `first`, `first + step` and so on. The last may be cut
 // short.
 fn fill_lanes(edit bytes: [u8], first: u64, step: u64) {
+  claim if step == 0 {
+    every at, byte in bytes { byte == first.le_bytes()[at % 8] }
+  }
+
   var lane = first
   whole_lanes = bytes.size / 8
   for index in 0..whole_lanes {
+    invariant if step == 0 {
+      lane == first and every at in 0..index * 8 { bytes[at] == first.le_bytes()[at % 8] }
+    }
+
     bytes.store_le64(index * 8, lane)
     lane = lane +% step
   }

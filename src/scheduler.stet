@@ -35,6 +35,9 @@ type Scheduler {
   switches: Int = 0,
   moves: Int = 0,
 }
+  claim @checker.agrees_with(@kernel)
+  claim every method { never fails }
+
   // The cores and the kernel agree about which task is running where.
   claim every core, state in @cores {
     if state.running is some(task) { @kernel.is_at(task, :running(core)) }
@@ -61,8 +64,10 @@ spec fn Scheduler.is_waiting(self, task: Int) -> Bool {
   }
 }
 
-// Fails at the first read that isn't what the task last wrote.
+// Would fail at the first read that wasn't what the task last wrote.
 pub fn run(workload: Workload, policy: Policy) -> FinishedRun {
+  claim never fails
+
   var scheduler = Scheduler.new(workload, policy)
   while scheduler.events.peek() is some(next) { scheduler.step(next, workload) }
 

@@ -2,15 +2,15 @@
 // wrote. The record knows nothing of cores or save areas.
 import random
 import ./kernel { Kernel }
-import ./machine { Bank, Core, Task }
+import ./machine { Bank, Core, Machine, Task }
 import ./workload { Span, Workload }
 
 pub data WrongValue { task: Task, core: Core, bank: Bank, register: Int }
 
 pub type Checker {
-  register_bytes: List<Size>,     // by bank
+  pub readonly register_bytes: List<Size>,  // by bank
   written: List<List<List<u8>>>,  // by task and bank, as far as the last register that was used
-  seen: List<u8>,                 // room for the result of any read
+  seen: List<u8>,  // room for the result of any read
   rng: random.Rng,
   pub readonly reads: Int,
 }
@@ -34,6 +34,7 @@ pub spec fn Checker.agrees_with(self, kernel: Kernel) -> Bool {
 }
 
 pub fn Checker.new(workload: Workload) -> Checker {
+  claim result.register_bytes == workload.banks.map(bank => bank.register_bytes)
   claim every task: Int {
     every bank: Int {
       every at: Int { result.last_written(task, bank, at) == 0 }
@@ -50,6 +51,31 @@ pub fn Checker.new(workload: Workload) -> Checker {
   }
 }
 
+// The task's registers hold the value, or have changed if none was given. No other byte has
+// changed.
+pub spec fn carried_out_write(
+  before: Machine,
+  after: Machine,
+  task: Task,
+  span: Span,
+  value: u64?,
+  register_bytes: [Size],
+) -> Bool {
+  every t in 0..after.task_count() {
+    every b, size in after.bank_sizes {
+      every at in 0..size {
+        if not (t == task and b == span.bank and span.start <= at < span.end) {
+          after.value(t, b, at) == before.value(t, b, at)
+        } else if value is some(given) {
+          after.value(t, b, at) == lane_byte(given, register_bytes.get(b) else 0, at - span.start)
+        } else {
+          at > span.start or after.value(t, b, at) != before.value(t, b, at)
+        }
+      }
+    }
+  }
+}
+
 pub fn Checker.write(
   edit self,
   edit kernel: Kernel,
@@ -60,7 +86,11 @@ pub fn Checker.write(
 ) {
   proved require kernel.is_at(task, :running(core))
   claim kernel.stages == old kernel.stages and kernel.machine.has_shape_of(old kernel.machine)
-  claim if (old self).agrees_with(old kernel) { @agrees_with(kernel) }
+  claim @register_bytes == old @register_bytes
+  claim if (old self).agrees_with(old kernel) {
+    @agrees_with(kernel)
+      and carried_out_write(old kernel.machine, kernel.machine, task, span, value, @register_bytes)
+  }
 
   edit bank = @written[task][span.bank]
   bank.grow_to(span.end, 0)
@@ -78,6 +108,8 @@ pub fn Checker.read(edit self, edit kernel: Kernel, core: Core, task: Task, span
   proved require kernel.is_at(task, :running(core))
   claim kernel.stages == old kernel.stages and kernel.machine.has_shape_of(old kernel.machine)
   claim if (old self).agrees_with(old kernel) { succeeds and @agrees_with(kernel) }
+  claim @register_bytes == old @register_bytes
+    and kernel.machine.only_moved_state(old kernel.machine)
 
   // The check lets no wrong byte through.
   claim if succeeds {

@@ -3,7 +3,7 @@
 // The cores run in lockstep, and within a tick the lower core goes first. The clock jumps from one
 // instruction to the next, so long `work` and idle cores cost nothing. Saving and loading take no
 // ticks, so every policy gets the same schedule.
-import ./checker { Checker }
+import ./checker { Checker, carried_out_write }
 import ./kernel { Kernel }
 import ./machine { Core, Machine, Task }
 import ./policy { Policy }
@@ -64,9 +64,18 @@ spec fn Scheduler.is_waiting(self, task: Int) -> Bool {
   }
 }
 
+spec fn Scheduler.is_made_for(self, workload: Workload) -> Bool {
+  @checker.register_bytes == workload.banks.map(bank => bank.register_bytes)
+}
+
 // Would fail at the first read that wasn't what the task last wrote.
 pub fn run(workload: Workload, policy: Policy) -> FinishedRun {
   claim never fails
+
+  // Only a script's instructions read, write or exit.
+  claim never uses Kernel.read except [Scheduler.execute]
+  claim never uses Kernel.write except [Scheduler.execute]
+  claim never uses Kernel.exit except [Scheduler.execute]
 
   var scheduler = Scheduler.new(workload, policy)
   while scheduler.events.peek() is some(next) { scheduler.step(next, workload) }
@@ -76,6 +85,8 @@ pub fn run(workload: Workload, policy: Policy) -> FinishedRun {
 }
 
 fn Scheduler.new(workload: Workload, policy: Policy) -> Scheduler {
+  claim result.is_made_for(workload)
+
   bank_sizes = workload.banks.map(bank => bank.size_in_bytes())
   var scheduler = Scheduler {
     kernel: Kernel.new(
@@ -115,6 +126,9 @@ fn Scheduler.enqueue(edit self, task: Task, arrival: Event) {
 
 // Handles the earliest event. It stays first in the heap meanwhile, as any new one comes after it.
 fn Scheduler.step(edit self, now: Event, workload: Workload) {
+  proved require @is_made_for(workload)
+  claim @is_made_for(workload)
+
   if @cores[now.core].ticks_left == 0 { @begin_turn(now.core, workload.quantum) }
   task = @cores[now.core].running else {
     @cores[now.core] = CoreState {}
@@ -122,7 +136,7 @@ fn Scheduler.step(edit self, now: Event, workload: Workload) {
     return
   }
 
-  ticks = @execute(now, task, workload.tasks[task].code)
+  ticks = @execute(now, task, workload)
   @events.replace_first(Event { tick: now.tick + ticks, core: now.core }, is_earlier)
 }
 
@@ -142,12 +156,54 @@ fn Scheduler.begin_turn(edit self, core: Core, quantum: Int) {
 }
 
 // Runs the task's next instruction, or as much as fits in its turn, and returns the ticks it took.
-fn Scheduler.execute(edit self, now: Event, task: Task, code: [Instruction]) -> Int {
-  proved require @kernel.is_at(task, :running(now.core))
+fn Scheduler.execute(edit self, now: Event, task: Task, workload: Workload) -> Int {
+  proved require @kernel.is_at(task, :running(now.core)) and @is_made_for(workload)
+  spec next = workload.tasks[task].code[(old @tasks)[task].next]
+
+  // The kernel is asked for just what the running task's script says, once.
+  claim before Kernel.read(_, on, reader, bank, start, out) {
+    on == now.core
+      and reader == task
+      and next is :read(span)
+      and bank == span.bank
+      and start == span.start
+      and start + out.size == span.end
+  }
+
+  claim before Kernel.write(_, on, writer, bank, start, bytes) {
+    on == now.core
+      and writer == task
+      and next is :write(span, _)
+      and bank == span.bank
+      and start == span.start
+      and start + bytes.size == span.end
+  }
+
+  claim before Kernel.exit(_, finished) { finished == task and next is :exit }
+  claim Kernel.read.calls.size == Int(next is :read(_))
+  claim Kernel.write.calls.size == Int(next is :write(_, _))
+  claim Kernel.exit.calls.size == Int(next is :exit)
+
+  // A write changes the registers that it names, and nothing else changes a live task's values.
+  claim match next {
+    :write(span, value) => carried_out_write(
+      old @kernel.machine,
+      @kernel.machine,
+      task,
+      span,
+      value,
+      @checker.register_bytes,
+    )
+    :exit => @kernel.machine.only_discarded(old @kernel.machine, task)
+    else => @kernel.machine.only_moved_state(old @kernel.machine)
+  }
+
+  // No other task's place in its script is disturbed.
+  claim every other, progress in old @tasks { other == task or @tasks[other] == progress }
 
   core = now.core
   edit progress = @tasks[task]
-  instruction = code[progress.next]
+  instruction = workload.tasks[task].code[progress.next]
   progress.next += 1
   var ticks = 1, ends_turn = false
   match instruction {

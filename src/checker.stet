@@ -92,6 +92,12 @@ pub fn Checker.write(
       and carried_out_write(old kernel.machine, kernel.machine, task, span, value, @register_bytes)
   }
 
+  claim every t in 0..kernel.machine.task_count() {
+    every b in 0..kernel.machine.bank_sizes.size {
+      (t == task and b == span.bank) or kernel.machine.saved_only_if_dirty(old kernel.machine, t, b)
+    }
+  }
+
   edit bank = @written[task][span.bank]
   bank.grow_to(span.end, 0)
   edit bytes = bank[span.start..span.end]

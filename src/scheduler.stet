@@ -36,7 +36,12 @@ type Scheduler {
   moves: Int = 0,
 }
   claim @checker.agrees_with(@kernel)
-  claim every method { never fails }
+  claim every method { succeeds and @kernel.policy == old @kernel.policy }
+  claim every method {
+    succeeds
+      and @switches == old @switches + Kernel.switch_in.calls.size
+      and @checker.reads == old @checker.reads + Kernel.read.calls.size
+  }
 
   // The cores and the kernel agree about which task is running where.
   claim every core, state in @cores {
@@ -64,13 +69,38 @@ spec fn Scheduler.is_waiting(self, task: Int) -> Bool {
   }
 }
 
-spec fn Scheduler.is_made_for(self, workload: Workload) -> Bool {
+// The machine has the workload's shape, and has only changed or saved banks that a script writes.
+pub spec fn follows(machine: Machine, workload: Workload) -> Bool {
+  machine.task_count() == workload.tasks.size
+    and machine.bank_sizes.size == workload.banks.size
+    and every bank, shape in workload.banks {
+      machine.bank_sizes[bank] == shape.registers * shape.register_bytes
+        and every task, script in workload.tasks {
+          script.writes_to(bank)
+            or (machine.saves(task, bank) == 0 and not machine.is_dirty(task, bank))
+        }
+    }
+}
+
+spec fn Scheduler.is_running(self, workload: Workload) -> Bool {
   @checker.register_bytes == workload.banks.map(bank => bank.register_bytes)
+    and follows(@kernel.machine, workload)
 }
 
 // Would fail at the first read that wasn't what the task last wrote.
 pub fn run(workload: Workload, policy: Policy) -> FinishedRun {
-  claim never fails
+  claim succeeds and result.kernel.policy == policy and follows(result.kernel.machine, workload)
+
+  // A bank that a task never writes takes no room, even if the task reads it.
+  claim succeeds and every task, script in workload.tasks {
+    every bank in 0..workload.banks.size {
+      script.writes_to(bank) or result.kernel.machine.room(task, bank) == 0
+    }
+  }
+
+  claim succeeds
+    and result.switches == Kernel.switch_in.calls.size
+    and result.reads == Kernel.read.calls.size
 
   // Only a script's instructions read, write or exit.
   claim never uses Kernel.read except [Scheduler.execute]
@@ -78,14 +108,20 @@ pub fn run(workload: Workload, policy: Policy) -> FinishedRun {
   claim never uses Kernel.exit except [Scheduler.execute]
 
   var scheduler = Scheduler.new(workload, policy)
-  while scheduler.events.peek() is some(next) { scheduler.step(next, workload) }
+  while scheduler.events.peek() is some(next) {
+    invariant scheduler.switches == Kernel.switch_in.calls.size
+    invariant scheduler.checker.reads == Kernel.read.calls.size
+
+    scheduler.step(next, workload)
+  }
 
   Scheduler { kernel, checker, switches, moves, .. } = take scheduler
   FinishedRun { kernel, switches, moves, reads: checker.reads }
 }
 
 fn Scheduler.new(workload: Workload, policy: Policy) -> Scheduler {
-  claim result.is_made_for(workload)
+  claim result.is_running(workload) and result.kernel.policy == policy
+  claim result.switches == 0 and result.checker.reads == 0
 
   bank_sizes = workload.banks.map(bank => bank.size_in_bytes())
   var scheduler = Scheduler {
@@ -126,8 +162,8 @@ fn Scheduler.enqueue(edit self, task: Task, arrival: Event) {
 
 // Handles the earliest event. It stays first in the heap meanwhile, as any new one comes after it.
 fn Scheduler.step(edit self, now: Event, workload: Workload) {
-  proved require @is_made_for(workload)
-  claim @is_made_for(workload)
+  proved require @is_running(workload)
+  claim @is_running(workload)
 
   if @cores[now.core].ticks_left == 0 { @begin_turn(now.core, workload.quantum) }
   task = @cores[now.core].running else {
@@ -142,6 +178,8 @@ fn Scheduler.step(edit self, now: Event, workload: Workload) {
 
 // If nobody is waiting, the running task keeps the core and there's no switch.
 fn Scheduler.begin_turn(edit self, core: Core, quantum: Int) {
+  claim @kernel.machine.only_moved_state(old @kernel.machine)
+
   edit state = @cores[core]
   state.ticks_left = quantum
   next = state.waiting.pop_front() else return
@@ -157,7 +195,8 @@ fn Scheduler.begin_turn(edit self, core: Core, quantum: Int) {
 
 // Runs the task's next instruction, or as much as fits in its turn, and returns the ticks it took.
 fn Scheduler.execute(edit self, now: Event, task: Task, workload: Workload) -> Int {
-  proved require @kernel.is_at(task, :running(now.core)) and @is_made_for(workload)
+  proved require @kernel.is_at(task, :running(now.core)) and @is_running(workload)
+  claim @is_running(workload)
   spec next = workload.tasks[task].code[(old @tasks)[task].next]
 
   // The kernel is asked for just what the running task's script says, once.

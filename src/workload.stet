@@ -18,6 +18,10 @@ pub fn BankShape.size_in_bytes(self) -> Size { @registers * @register_bytes }
 
 pub data Script { name: Text, first_core: Core, code: List<Instruction> }
 
+pub spec fn Script.writes_to(self, bank: Int) -> Bool {
+  any instruction in @code { instruction is :write(span, _) and span.bank == bank }
+}
+
 // Some neighboring registers, as a range of their bank's bytes.
 pub data Span { bank: Bank, start: Size, end: Size }
 

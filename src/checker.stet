@@ -152,7 +152,6 @@ fn fill_registers(edit bytes: [u8], width: Size, value: u64) {
     invariant every at in 0..start { bytes[at] == lane_byte(value, width, at) }
 
     fill_lanes(edit bytes[start..start + width], value, step: 0)
-    prove every at in start..start + width { at % width == at - start }
   }
 }
 

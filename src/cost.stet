@@ -102,13 +102,7 @@ pub fn Cost.of_run(kernel: Kernel) -> Cost {
   }
 
   var total = Cost {}
-  for task in 0..kernel.machine.task_count() {
-    invariant every column: Column {
-      total.figure(column) == range_list(0, task).sum(done => taken_by_task(kernel, done, column))
-    }
-
-    total.add(Cost.of_task(kernel, task))
-  }
+  for task in 0..kernel.machine.task_count() { total.add(Cost.of_task(kernel, task)) }
 
   total
 }

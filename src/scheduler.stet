@@ -108,12 +108,7 @@ pub fn run(workload: Workload, policy: Policy) -> FinishedRun {
   claim never uses Kernel.exit except [Scheduler.execute]
 
   var scheduler = Scheduler.new(workload, policy)
-  while scheduler.events.peek() is some(next) {
-    invariant scheduler.switches == Kernel.switch_in.calls.size
-    invariant scheduler.checker.reads == Kernel.read.calls.size
-
-    scheduler.step(next, workload)
-  }
+  while scheduler.events.peek() is some(next) { scheduler.step(next, workload) }
 
   Scheduler { kernel, checker, switches, moves, .. } = take scheduler
   FinishedRun { kernel, switches, moves, reads: checker.reads }

@@ -172,7 +172,7 @@ pub spec fn Machine.left_alone(self, before: Machine, task: Task, bank: Bank) ->
     and @saves(task, bank) == before.saves(task, bank)
 }
 
-spec fn Machine.left_all_but(self, before: Machine, task: Task, bank: Bank) -> Bool {
+pub spec fn Machine.left_all_but(self, before: Machine, task: Task, bank: Bank) -> Bool {
   every t in 0..@task_count() {
     every b in 0..@bank_sizes.size { (t == task and b == bank) or @left_alone(before, t, b) }
   }
@@ -329,7 +329,8 @@ pub fn Machine.write(edit self, core: Core, task: Task, bank: Bank, start: Size,
 // Frees a finished task's bank without saving it.
 pub fn Machine.discard(edit self, task: Task, bank: Bank) {
   proved require task < @task_count() and bank < @bank_sizes.size
-  claim @only_discarded(old self, task)
+  claim @only_discarded(old self, task) and @left_all_but(old self, task, bank)
+  claim @core_of(task, bank) is none and not @is_dirty(task, bank)
 
   edit placement = @placements[task][bank]
   placement.is_dirty = false

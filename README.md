@@ -63,15 +63,40 @@ loading take none, so every policy gets the same schedule. NOTES.md has the fine
 A run of 1,024 tasks on 64 cores, with 7 million switches, takes about 4 seconds.
 
 ## What's proved, and what's tested
-These are proved of each kernel operation, for every policy, workload and order of calls:
-- A task's registers start as zeros. A read returns their values, on whichever core it's made.
-- Until a task exits, only its own writes change them, and each changes just the bytes written. So no
-  task sees another's values.
+The proofs cover every policy and workload. They begin with the parsed workload, and end with the
+figures that go into the report. They don't say that a run finishes, or that it never panics.
+
+**Proved of values**
+- A task's registers start as zeros. Every read returns what that task last wrote, on whichever core
+  it's made. So no task sees another's values, and no run exits with 1.
+- Until a task exits, only its own writes change its registers. Each changes just the registers that
+  it names, and leaves the script's value in every lane. A made-up value always changes the bank.
+- Each `read` or `write` reaches the kernel once, with the running task, its core and the registers
+  in its script. A task runs on one core at a time, and never after its exit.
+
+**Proved of costs**
 - A bank is only saved if a write has changed one of its bytes since its last save, or since the
   start if it has had none.
-- A save area has room for exactly the banks that have been saved in it.
+- A task's memory is the size of its save area, which has room for exactly the banks that have been
+  saved in it. A bank that its script never writes takes none.
+- Each save is counted. Each time a bank arrives on a core, it's counted once: as restored if it has
+  ever been saved, and otherwise as zeroed. It's also a fetch if it was dirty on another core.
+- A trap is counted exactly when a task uses a bank that its core doesn't hold for it. Every switch
+  and every read is counted.
+- The bytes saved, restored and zeroed are those counts times the bank's size. The figures by bank,
+  by task and in all are their exact sums. The division for `moved/switch` rounds as described.
+- Eager never traps or fetches, and lazy moves nothing at a switch.
 
-Every read is also checked as it runs, against a separate record of what that task wrote.
+**Checked as it runs.** Every read is still compared with a separate record of what that task wrote.
+Indexes and sums that aren't proved safe are checked too, and a failure there ends the run.
 
-The rest is only tested: reading workloads, the schedule, when each policy saves and loads, and the
-report's figures. The figures are compared with a slow, independent model on random workloads.
+**Only tested**
+- Reading a workload, which includes turning register numbers into bytes.
+- The schedule: whose turn it is, how `work` and `repeat` advance, that every script runs to its
+  end, and the count of moves.
+- Adaptive's habits, and that no policy saves or loads a bank sooner than its row above says.
+- The `moved` column, printing each figure in its place, the options and the exit codes.
+
+The whole printed report is compared with a slow, independent model's, on random workloads that use
+every kind of line. In those, a bank of registers narrower than 64 bits gets either given values or
+made-up ones, and never both.

@@ -29,6 +29,6 @@
 - A task has no habits at first, unless the workload says `habit 0 of N`, which makes adaptive eager.
 - `cores` comes before the first task, and a bank before its first use. Nothing is declared twice.
 - A workload needs a task, a `repeat` needs a body, and a value has to fit its register and a lane.
-- A made-up value always changes its bank. In a narrow register it may happen to be the value that
-  the script writes next, and then that write changes nothing.
+- A made-up value always changes its bank. In a narrow register it may happen to be the value
+  that the script writes next, and then that write changes nothing.
 - A workload gives the same report every time. Policies are listed as eager, lazy, adaptive.

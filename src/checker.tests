@@ -37,7 +37,7 @@ test "a made-up value always changes an 8-bit register" {
   for _ in 0..2000 {
     kernel.switch_in(0, 0)
     checker.write(edit kernel, 0, 0, Span { bank: 0, start: 0, end: 1 }, none)
-    kernel.switch_out(0)
+    kernel.switch_out(0, 0)
   }
 
   expect kernel.machine.saves(0, 0) == 2000

@@ -83,6 +83,7 @@ pub fn Kernel.switch_in(edit self, core: Core, task: Task) {
   proved require @is_at(task, :stopped) and every stage in @stages { stage != :running(core) }
   claim @stages == (old @stages).with_item_at(task, :running(core))
   claim @machine.only_moved_state(old @machine)
+  claim @machine.counted_every_fetch(old @machine, core)
   claim if @policy is :lazy { identical(@machine, old @machine) }
 
   @stages = proof_only(@stages.with_item_at(task, :running(core)))
@@ -93,6 +94,7 @@ pub fn Kernel.switch_in(edit self, core: Core, task: Task) {
 
   for bank in 0..@machine.bank_sizes.size {
     invariant @machine.counted_every_load(old @machine)
+    invariant @machine.counted_every_fetch(old @machine, core)
     invariant every t in 0..@machine.task_count() {
       every b in bank..@machine.bank_sizes.size { @machine.left_alone(old @machine, t, b) }
     }
@@ -103,11 +105,12 @@ pub fn Kernel.switch_in(edit self, core: Core, task: Task) {
   }
 }
 
-pub fn Kernel.switch_out(edit self, task: Task) {
-  require task < @machine.task_count()
-  proved require @stages.get(task) is some(:running(_))
+pub fn Kernel.switch_out(edit self, core: Core, task: Task) {
+  require core < @machine.core_count() and task < @machine.task_count()
+  proved require @is_at(task, :running(core))
   claim @stages == (old @stages).with_item_at(task, :stopped)
   claim @machine.only_moved_state(old @machine)
+  claim @machine.counted_every_fetch(old @machine, core)
   claim if @policy is :lazy { identical(@machine, old @machine) }
 
   @stages = proof_only(@stages.with_item_at(task, :stopped))
@@ -131,6 +134,7 @@ fn Kernel.touch(edit self, core: Core, task: Task, bank: Bank) {
   proved require @is_at(task, :running(core))
   claim @machine.only_moved_state(old @machine) and @machine.is_loaded(core, task, bank)
   claim @counted_trap(old self, core, task, bank)
+  claim @machine.counted_every_fetch(old @machine, core)
 
   edit bank_use = @tasks[task].banks[bank]
   bank_use.history.mark()
@@ -147,6 +151,7 @@ pub fn Kernel.read(edit self, core: Core, task: Task, bank: Bank, start: Size, e
   claim @machine.only_moved_state(old @machine)
   claim every at, byte in out { byte == (old @machine).value(task, bank, start + at) }
   claim @counted_trap(old self, core, task, bank)
+  claim @machine.counted_every_fetch(old @machine, core)
 
   @touch(core, task, bank)
   out.copy_from(@machine.read(core, bank)[start..start + out.size])
@@ -158,6 +163,7 @@ pub fn Kernel.write(edit self, core: Core, task: Task, bank: Bank, start: Size, 
   claim @machine.has_shape_of(old @machine)
   claim @machine.has_written(old @machine, task, bank, start, bytes)
   claim @counted_trap(old self, core, task, bank)
+  claim @machine.counted_every_fetch(old @machine, core)
 
   // Only the bank that's written can turn dirty, and only if one of its bytes changes.
   claim every t in 0..@machine.task_count() {

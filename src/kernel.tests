@@ -10,7 +10,7 @@ fn kernel_with(policy: Policy) -> Kernel {
 fn Kernel.stint(edit self, core: Core, task: Task, value: u8?) {
   @switch_in(core, task)
   if value is some(byte) { @write(core, task, vec, 0, [byte]) }
-  @switch_out(task)
+  @switch_out(core, task)
 }
 
 // Ann's saves, restores, traps and fetches.

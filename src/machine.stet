@@ -166,6 +166,17 @@ pub spec fn Machine.counted_every_load(self, before: Machine) -> Bool {
   }
 }
 
+// While this core was at work, each save that another core had to make was counted as a fetch, and
+// nothing else was.
+pub spec fn Machine.counted_every_fetch(self, before: Machine, core: Core) -> Bool {
+  every t in 0..@task_count() {
+    every b in 0..@bank_sizes.size {
+      @loads(t, b).fetches - before.loads(t, b).fetches
+        == if before.core_of(t, b) == core { 0 } else { @saves(t, b) - before.saves(t, b) }
+    }
+  }
+}
+
 // The bank hasn't been moved, saved or loaded, and hasn't turned dirty or clean.
 pub spec fn Machine.left_alone(self, before: Machine, task: Task, bank: Bank) -> Bool {
   @placements[task][bank] == before.placements[task][bank]
@@ -262,6 +273,7 @@ fn Machine.evict(edit self, task: Task, bank: Bank) {
 pub fn Machine.load(edit self, core: Core, task: Task, bank: Bank) {
   proved require @has(core, task, bank)
   claim @only_moved_state(old self) and @is_loaded(core, task, bank)
+  claim @counted_every_fetch(old self, core)
   claim SaveArea.restore.calls.size == Int((old self).core_of(task, bank) != core)
 
   // The only other bank that's disturbed is the one that was in the way.

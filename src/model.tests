@@ -248,7 +248,7 @@ fn Model.requeue(edit self, from: Int, to: Int) {
   @cores[from] = ModelCore { queue: @cores[from].queue[1..] }
   @cores[to].queue.push(task)
   if @is_early(task, stint => stint.moved) {
-    for edit state in @tasks[task].banks { state.save() }
+    for edit state in @tasks[task].banks { state.save(for_core: from) }
   }
 }
 
@@ -263,14 +263,13 @@ fn Model.bring(edit self, core: Int, task: Int, bank: Int) {
   if @tasks[task].banks[bank].core == core { return }
   for edit other in @tasks {
     if other.banks[bank].core == core {
-      other.banks[bank].save()
+      other.banks[bank].save(for_core: core)
       other.banks[bank].core = none
     }
   }
 
   edit state = @tasks[task].banks[bank]
-  if state.changed { state.cost.fetches += 1 }
-  state.save()
+  state.save(for_core: core)
   state.core = core
   if state.cost.memory > 0 {
     state.cost.bytes_restored += state.size
@@ -279,8 +278,9 @@ fn Model.bring(edit self, core: Int, task: Int, bank: Int) {
   }
 }
 
-fn ModelBank.save(edit self) {
+fn ModelBank.save(edit self, for_core: Int) {
   if not @changed { return }
+  if @core != for_core { @cost.fetches += 1 }
   @changed = false
   @cost.bytes_saved += @size
   @cost.memory = @size

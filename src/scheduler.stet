@@ -179,7 +179,7 @@ fn Scheduler.begin_turn(edit self, core: Core, quantum: Int) {
   state.ticks_left = quantum
   next = state.waiting.pop_front() else return
   if state.running is some(previous) {
-    @kernel.switch_out(previous)
+    @kernel.switch_out(core, previous)
     state.waiting.push_back(previous)
   }
 
@@ -271,7 +271,7 @@ fn Scheduler.execute(edit self, now: Event, task: Task, workload: Workload) -> I
 fn Scheduler.migrate(edit self, now: Event, task: Task, destination: Core) {
   proved require @kernel.is_at(task, :running(now.core))
 
-  @kernel.switch_out(task)
+  @kernel.switch_out(now.core, task)
   @cores[now.core].running = none
   @moves += 1
 

@@ -6,7 +6,8 @@
   that's changed and then changed back has still changed, so it's saved.
 - **Which habits should the adaptive policy follow?** Here there are two. A bank that a task usually
   uses is loaded before it asks, which spares a trap. A task that usually moves is saved as soon as
-  it stops, which spares a fetch.
+  it stops, which spares a fetch. That only saves the banks on the core where it stops. One that it
+  left dirty on another core stays there until it's needed, since saving it would be a fetch.
 - **How does state get from one core to another?** Here it goes through the task's save area, so a
   fetch moves the bank twice. The processor has no direct path between cores.
 

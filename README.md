@@ -29,7 +29,8 @@ It exits with 1 if a task reads a wrong value, 2 for bad input, 3 if the report 
 
 ## Policies
 A *stint* lasts from when a task is switched in until it's switched out. Every policy saves only
-dirty banks, and loads a bank only if the core doesn't already hold it for that task.
+dirty banks, and loads a bank only if the core doesn't already hold it for that task. When a stint
+ends, only the banks on its own core can be saved.
 
 | Policy | Saves a bank | Loads a bank |
 |-|-|-|
@@ -80,7 +81,8 @@ figures that go into the report. They don't say that a run finishes, or that it 
 - A task's memory is the size of its save area, which has room for exactly the banks that have been
   saved in it. A bank that its script never writes takes none.
 - Each save is counted. Each time a bank arrives on a core, it's counted once: as restored if it has
-  ever been saved, and otherwise as zeroed. It's also a fetch if it was dirty on another core.
+  ever been saved, and otherwise as zeroed.
+- A fetch is counted exactly when one core has another save a bank for it.
 - A trap is counted exactly when a task uses a bank that its core doesn't hold for it. Every switch
   and every read is counted.
 - The bytes saved, restored and zeroed are those counts times the bank's size. The figures by bank,

@@ -115,7 +115,11 @@ pub fn Kernel.switch_out(edit self, core: Core, task: Task) {
 
   @stages = proof_only(@stages.with_item_at(task, :stopped))
   if not @policy.acts_early(@tasks[task].moves, @habit) { return }
-  for bank in 0..@machine.bank_sizes.size { @machine.save(task, bank) }
+
+  // Saving early is meant to spare a fetch, and saving a bank that's on another core would be one.
+  for bank in 0..@machine.bank_sizes.size {
+    if @machine.is_loaded(core, task, bank) { @machine.save(task, bank) }
+  }
 }
 
 pub fn Kernel.exit(edit self, task: Task) {

@@ -248,7 +248,9 @@ fn Model.requeue(edit self, from: Int, to: Int) {
   @cores[from] = ModelCore { queue: @cores[from].queue[1..] }
   @cores[to].queue.push(task)
   if @is_early(task, stint => stint.moved) {
-    for edit state in @tasks[task].banks { state.save(for_core: from) }
+    for edit state in @tasks[task].banks {
+      if state.core == from { state.save(for_core: from) }
+    }
   }
 }
 

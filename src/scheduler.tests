@@ -26,3 +26,16 @@ test "the longest work doesn't overflow the clock" {
   most = Int.max_value()
   expect counts("quantum {most};task a;repeat 3;work {most};end;end") == (1, 0, 0)
 }
+
+// Task a's move takes tick 2, by when b has begun the turn in which it exits.
+test "a move takes a tick, whether it's to a higher core or a lower" {
+  (from, to) = each((0, 1), (1, 0))
+  expect counts("cores 2;quantum 2;task a on {from};work 2;move {to};end;task b on {to};work 3;end")
+    == (3, 1, 0)
+}
+
+// Task b exits in tick 2, so it has gone when a arrives.
+test "three moves take three ticks" {
+  expect counts("cores 4;quantum 1;task a;move 1;move 2;move 3;end;task b on 3;work 2;end")
+    == (5, 3, 0)
+}

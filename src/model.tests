@@ -170,6 +170,7 @@ pub data Model {
   policy: Str,
   tasks: List<ModelTask>,
   cores: List<ModelCore>,
+  movers: List<(Int, Int)> = [],  // the tasks that moved in this tick, each with its new core
   reads: Int = 0,
 }
 
@@ -189,6 +190,10 @@ pub fn run_model(plan: Plan, policy: Str) -> Model {
     for core in 0..plan.cores {
       if not model.cores[core].queue.is_empty() { model.tick(core) }
     }
+
+    // A move takes the whole tick.
+    for (task, core) in model.movers { model.cores[core].queue.push(task) }
+    model.movers.clear()
   }
 
   model
@@ -246,7 +251,7 @@ fn Model.switch_in(edit self, core: Int, task: Int) {
 fn Model.requeue(edit self, from: Int, to: Int) {
   task = @cores[from].queue[0]
   @cores[from] = ModelCore { queue: @cores[from].queue[1..] }
-  @cores[to].queue.push(task)
+  if to == from { @cores[to].queue.push(task) } else { @movers.push((task, to)) }
   if @is_early(task, stint => stint.moved) {
     for edit state in @tasks[task].banks {
       if state.core == from { state.save(for_core: from) }

@@ -1,3 +1,5 @@
+import ./cost { Cost }
+import ./model { random_plan }
 import ./parser
 
 // The switches, moves and reads. Lines are separated by semicolons here.
@@ -38,4 +40,25 @@ test "a move takes a tick, whether it's to a higher core or a lower" {
 test "three moves take three ticks" {
   expect counts("cores 4;quantum 1;task a;move 1;move 2;move 3;end;task b on 3;work 2;end")
     == (5, 3, 0)
+}
+
+// Only the first task moves here, since the lower core's would be first if two arrived at once.
+test "numbering the cores backward changes no count" (seed: u32) {
+  var forward = parser.parse(random_plan(seed).source())
+  for edit script in forward.tasks[1..] {
+    script.code = script.code.map(step => if step is :move_to(_) { :yield_core } else { step })
+  }
+
+  highest = forward.cores - 1
+  var backward = copy forward
+  for edit script in backward.tasks {
+    script.first_core = highest - script.first_core
+    for edit step in script.code {
+      if step is :move_to(core) { step = :move_to(highest - core) }
+    }
+  }
+
+  a = run(forward, :eager)
+  b = run(backward, :eager)
+  expect a.switches == b.switches and Cost.of_run(a.kernel) == Cost.of_run(b.kernel)
 }

@@ -23,7 +23,8 @@
 - Each time a task is switched in counts as a switch, including its first.
 - A task whose turn ends with nobody waiting keeps its core. That's no switch, and its stint goes on.
 - A `move` to the core that the task is on is a `yield`. Tasks only move when their scripts say so.
-- Within a tick, the lower core goes first.
+- Within a tick, the lower core goes first. A task that moves joins its new queue when that tick is
+  over, ahead of a task there whose turn ended in the same tick.
 - A finished task's banks are dropped without being saved. Its memory is reported as it was then.
 - A save is charged to the task whose values it keeps, even if another task's trap caused it.
 - Memory counts the saved banks' bytes, with no header or padding.

@@ -21,10 +21,14 @@ type CoreState {
   is_idle: Bool = true,
 }
 
-// When a core's next instruction starts. A single `work` can take as many ticks as an Int holds.
-type Event { tick: i128, core: Core }
+// What a core does next: start an instruction, or hand over the task that has just run a `move`.
+// A single `work` can take as many ticks as an Int holds.
+type Event { tick: i128, core: Core, hand_to: Core? = none }
 
-fn is_earlier(a: Event, b: Event) -> Bool { (a.tick, a.core) < (b.tick, b.core) }
+// Tasks are handed over between ticks, so that it makes no difference which core is the lower.
+fn is_earlier(a: Event, b: Event) -> Bool {
+  (a.tick, a.hand_to is none, a.core) < (b.tick, b.hand_to is none, b.core)
+}
 
 type Scheduler {
   kernel: Kernel,
@@ -160,6 +164,12 @@ fn Scheduler.step(edit self, now: Event, workload: Workload) {
   proved require @is_running(workload)
   claim @is_running(workload)
 
+  if now.hand_to is some(destination) {
+    @migrate(now, destination)
+    @events.replace_first(Event { ..now, hand_to: none }, is_earlier)
+    return
+  }
+
   if @cores[now.core].ticks_left == 0 { @begin_turn(now.core, workload.quantum) }
   task = @cores[now.core].running else {
     @cores[now.core] = CoreState {}
@@ -167,8 +177,8 @@ fn Scheduler.step(edit self, now: Event, workload: Workload) {
     return
   }
 
-  ticks = @execute(now, task, workload)
-  @events.replace_first(Event { tick: now.tick + ticks, core: now.core }, is_earlier)
+  next = @execute(now, task, workload)
+  @events.replace_first(next, is_earlier)
 }
 
 // If nobody is waiting, the running task keeps the core and there's no switch.
@@ -188,8 +198,8 @@ fn Scheduler.begin_turn(edit self, core: Core, quantum: Int) {
   @switches += 1
 }
 
-// Runs the task's next instruction, or as much as fits in its turn, and returns the ticks it took.
-fn Scheduler.execute(edit self, now: Event, task: Task, workload: Workload) -> Int {
+// Runs the task's next instruction, or as much as fits in its turn, and returns what follows.
+fn Scheduler.execute(edit self, now: Event, task: Task, workload: Workload) -> Event {
   proved require @kernel.is_at(task, :running(now.core)) and @is_running(workload)
   claim @is_running(workload)
   spec next = workload.tasks[task].code[(old @tasks)[task].next]
@@ -239,14 +249,14 @@ fn Scheduler.execute(edit self, now: Event, task: Task, workload: Workload) -> I
   edit progress = @tasks[task]
   instruction = workload.tasks[task].code[progress.next]
   progress.next += 1
-  var ticks = 1, ends_turn = false
+  var ticks = 1, ends_turn = false, hand_to: Core? = none
   match instruction {
     :read(span) => @checker.read(edit @kernel, core, task, span)
     :write(span, value) => @checker.write(edit @kernel, core, task, span, value)
     :work(total) => ticks = progress.work(total, @cores[core].ticks_left)
     :yield_core => ends_turn = true
     :move_to(destination) => {
-      if destination != core { @migrate(now, task, destination) }
+      if destination != core { hand_to = destination }
       ends_turn = true
     }
     :exit => {
@@ -265,19 +275,16 @@ fn Scheduler.execute(edit self, now: Event, task: Task, workload: Workload) -> I
   }
 
   @cores[core].ticks_left = if ends_turn { 0 } else { @cores[core].ticks_left - ticks }
-  ticks
+  Event { tick: now.tick + ticks, core, hand_to }
 }
 
-fn Scheduler.migrate(edit self, now: Event, task: Task, destination: Core) {
-  proved require @kernel.is_at(task, :running(now.core))
+fn Scheduler.migrate(edit self, now: Event, destination: Core) {
+  claim @kernel.machine.only_moved_state(old @kernel.machine)
 
+  task = @cores[now.core].running.take() else panic("a task keeps its core until it's handed over")
   @kernel.switch_out(now.core, task)
-  @cores[now.core].running = none
   @moves += 1
-
-  // A lower core has already had this tick.
-  tick = if destination < now.core { now.tick + 1 } else { now.tick }
-  @enqueue(task, Event { tick, core: destination })
+  @enqueue(task, Event { tick: now.tick, core: destination })
 }
 
 // Returns the ticks that were used. Unfinished work is left as the next instruction.

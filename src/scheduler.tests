@@ -62,3 +62,7 @@ test "numbering the cores backward changes no count" (seed: u32) {
   b = run(backward, :eager)
   expect a.switches == b.switches and Cost.of_run(a.kernel) == Cost.of_run(b.kernel)
 }
+
+test "a trillion ticks of work with nobody waiting are quick" {
+  expect counts("task a;work 1000000000000;end") == (1, 0, 0)
+}

@@ -66,3 +66,16 @@ test "numbering the cores backward changes no count" (seed: u32) {
 test "a trillion ticks of work with nobody waiting are quick" {
   expect counts("task a;work 1000000000000;end") == (1, 0, 0)
 }
+
+// Each core gets a task that outlasts all the others, and is preempted whenever one moves there.
+test "work that nobody waits for takes no time and changes no cost" (seed: u32) {
+  plan = random_plan(seed)
+  runs = [1_000_000_000, Int.max_value()].map(ticks => {
+    var source = plan.source()
+    for core in 0..plan.cores { source.add("task long{core} on {core}\nwork {ticks}\nend\n") }
+    run(parser.parse(source), :eager)
+  })
+
+  expect runs[0].switches == runs[1].switches
+  expect Cost.of_run(runs[0].kernel) == Cost.of_run(runs[1].kernel)
+}

@@ -3,6 +3,7 @@
 // The cores run in lockstep, and within a tick the lower core goes first. The clock jumps from one
 // instruction to the next, so long `work` and idle cores cost nothing. Saving and loading take no
 // ticks, so every policy gets the same schedule.
+import ./agenda { Agenda, Event }
 import ./checker { Checker, carried_out_write }
 import ./kernel { Kernel }
 import ./machine { Core, Machine, Task }
@@ -14,28 +15,14 @@ pub data FinishedRun { kernel: Kernel, switches: Int, moves: Int, reads: Int }
 // How far a task has got in its script.
 type Progress { next: Size = 0, work_done: Int = 0, repeats_left: List<Int> = [] }
 
-type CoreState {
-  running: Task? = none,
-  waiting: Deque<Task> = Deque(),
-  ticks_left: Int = 0,
-  is_idle: Bool = true,
-}
-
-// What a core does next: start an instruction, or hand over the task that has just run a `move`.
-// A single `work` can take as many ticks as an Int holds.
-type Event { tick: i128, core: Core, hand_to: Core? = none }
-
-// Tasks are handed over between ticks, so that it makes no difference which core is the lower.
-fn is_earlier(a: Event, b: Event) -> Bool {
-  (a.tick, a.hand_to is none, a.core) < (b.tick, b.hand_to is none, b.core)
-}
+type CoreState { running: Task? = none, waiting: Deque<Task> = Deque(), ticks_left: Int = 0 }
 
 type Scheduler {
   kernel: Kernel,
   checker: Checker,
   cores: List<CoreState>,
   tasks: List<Progress>,
-  events: Heap<Event> = Heap(),  // one for each core that isn't idle
+  agenda: Agenda,
   switches: Int = 0,
   moves: Int = 0,
 }
@@ -112,7 +99,7 @@ pub fn run(workload: Workload, policy: Policy) -> FinishedRun {
   claim never uses Kernel.exit except [Scheduler.execute]
 
   var scheduler = Scheduler.new(workload, policy)
-  while scheduler.events.peek() is some(next) { scheduler.step(next, workload) }
+  while scheduler.agenda.first() is some(next) { scheduler.step(next, workload) }
 
   Scheduler { kernel, checker, switches, moves, .. } = take scheduler
   FinishedRun { kernel, switches, moves, reads: checker.reads }
@@ -132,6 +119,7 @@ fn Scheduler.new(workload: Workload, policy: Policy) -> Scheduler {
     checker: Checker.new(workload),
     cores: List.filled(workload.cores, CoreState {}),
     tasks: List.filled(workload.tasks.size, Progress {}),
+    agenda: Agenda.new(workload.cores),
   }
 
   for task, script in workload.tasks {
@@ -151,34 +139,30 @@ fn Scheduler.enqueue(edit self, task: Task, arrival: Event) {
     other == task or (old self).is_waiting(other) or not @is_waiting(other)
   }
 
-  edit state = @cores[arrival.core]
-  state.waiting.push_back(task)
-  if state.is_idle {
-    state.is_idle = false
-    @events.push(arrival, is_earlier)
-  }
+  @cores[arrival.core].waiting.push_back(task)
+  if @agenda.get(arrival.core) is none { @agenda.set(arrival) }
 }
 
-// Handles the earliest event. It stays first in the heap meanwhile, as any new one comes after it.
+// Handles the earliest event, and replaces it with its core's next.
 fn Scheduler.step(edit self, now: Event, workload: Workload) {
   proved require @is_running(workload)
   claim @is_running(workload)
 
   if now.hand_to is some(destination) {
     @migrate(now, destination)
-    @events.replace_first(Event { ..now, hand_to: none }, is_earlier)
+    @agenda.set(Event { ..now, hand_to: none })
     return
   }
 
   if @cores[now.core].ticks_left == 0 { @begin_turn(now.core, workload.quantum) }
   task = @cores[now.core].running else {
     @cores[now.core] = CoreState {}
-    @events.pop(is_earlier)
+    @agenda.clear(now.core)
     return
   }
 
   next = @execute(now, task, workload)
-  @events.replace_first(next, is_earlier)
+  @agenda.set(next)
 }
 
 // If nobody is waiting, the running task keeps the core and there's no switch.

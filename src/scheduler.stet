@@ -1,8 +1,8 @@
 // Runs a workload's scripts to their ends, with a round-robin queue on each core.
 //
 // The cores run in lockstep, and within a tick the lower core goes first. The clock jumps from one
-// instruction to the next, so long `work` and idle cores cost nothing. Saving and loading take no
-// ticks, so every policy gets the same schedule.
+// instruction or switch to the next, so idle cores, and `work` that nobody waits for, take no time
+// to simulate. Saving and loading take no ticks, so every policy gets the same schedule.
 import ./agenda { Agenda, Event }
 import ./checker { Checker, carried_out_write }
 import ./kernel { Kernel }
@@ -12,9 +12,10 @@ import ./workload { Instruction, Workload }
 
 pub data FinishedRun { kernel: Kernel, switches: Int, moves: Int, reads: Int }
 
-// How far a task has got in its script.
-type Progress { next: Size = 0, work_done: Int = 0, repeats_left: List<Int> = [] }
+// How far a task has got in its script. `work_left` is the rest of a `work` that was cut short.
+type Progress { next: Size = 0, work_left: Int? = none, repeats_left: List<Int> = [] }
 
+// `ticks_left` is what will be left of the turn at the core's next event.
 type CoreState { running: Task? = none, waiting: Deque<Task> = Deque(), ticks_left: Int = 0 }
 
 type Scheduler {
@@ -150,6 +151,7 @@ fn Scheduler.step(edit self, now: Event, workload: Workload) {
 
   if now.hand_to is some(destination) {
     @migrate(now, destination)
+    @preempt(destination, now.tick, workload.quantum)
     @agenda.set(Event { ..now, hand_to: none })
     return
   }
@@ -163,6 +165,23 @@ fn Scheduler.step(edit self, now: Event, workload: Workload) {
 
   next = @execute(now, task, workload)
   @agenda.set(next)
+  @preempt(now.core, now.tick + 1, workload.quantum)
+}
+
+// A `work` is booked whole, however many turns it spans. If a task is waiting, this cuts it short
+// at the first end of a turn from `earliest` on.
+fn Scheduler.preempt(edit self, core: Core, earliest: i128, quantum: Int) {
+  edit state = @cores[core]
+  booked = @agenda.get(core) else panic("a core with a task isn't idle")
+  if state.waiting.is_empty() or booked.tick <= earliest { return }
+
+  turn_end = earliest + (booked.tick + state.ticks_left - earliest) % quantum
+  if turn_end >= booked.tick { return }
+
+  task = state.running else panic("only a running task's work is booked ahead")
+  @tasks[task].put_back_work(Int(booked.tick - turn_end))
+  state.ticks_left = 0
+  @agenda.set(Event { tick: turn_end, core })
 }
 
 // If nobody is waiting, the running task keeps the core and there's no switch.
@@ -182,7 +201,7 @@ fn Scheduler.begin_turn(edit self, core: Core, quantum: Int) {
   @switches += 1
 }
 
-// Runs the task's next instruction, or as much as fits in its turn, and returns what follows.
+// Runs the task's next instruction, and returns the core's next event.
 fn Scheduler.execute(edit self, now: Event, task: Task, workload: Workload) -> Event {
   proved require @kernel.is_at(task, :running(now.core)) and @is_running(workload)
   claim @is_running(workload)
@@ -237,7 +256,7 @@ fn Scheduler.execute(edit self, now: Event, task: Task, workload: Workload) -> E
   match instruction {
     :read(span) => @checker.read(edit @kernel, core, task, span)
     :write(span, value) => @checker.write(edit @kernel, core, task, span, value)
-    :work(total) => ticks = progress.work(total, @cores[core].ticks_left)
+    :work(total) => ticks = progress.work_left.take() else total
     :yield_core => ends_turn = true
     :move_to(destination) => {
       if destination != core { hand_to = destination }
@@ -258,7 +277,9 @@ fn Scheduler.execute(edit self, now: Event, task: Task, workload: Workload) -> E
     }
   }
 
-  @cores[core].ticks_left = if ends_turn { 0 } else { @cores[core].ticks_left - ticks }
+  // Work that outlasts the turn runs on into new ones, unless `preempt` stops it.
+  left = if ends_turn { 0 } else { @cores[core].ticks_left - ticks }
+  @cores[core].ticks_left = if left < 0 { left.floor_mod(workload.quantum) } else { left }
   Event { tick: now.tick + ticks, core, hand_to }
 }
 
@@ -271,12 +292,10 @@ fn Scheduler.migrate(edit self, now: Event, destination: Core) {
   @enqueue(task, Event { tick: now.tick, core: destination })
 }
 
-// Returns the ticks that were used. Unfinished work is left as the next instruction.
-fn Progress.work(edit self, total: Int, available: Int) -> Int {
-  ticks = min(total - @work_done, available)
-  @work_done += ticks
-  if @work_done == total { @work_done = 0 } else { @next -= 1 }
-  ticks
+// Makes the `work` that has just been run the next instruction again.
+fn Progress.put_back_work(edit self, ticks: Int) {
+  @next -= 1
+  @work_left = ticks
 }
 
 fn Progress.end_repeat(edit self, body_start: Size) {

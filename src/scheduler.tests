@@ -79,3 +79,14 @@ test "work that nobody waits for takes no time and changes no cost" (seed: u32) 
   expect runs[0].switches == runs[1].switches
   expect Cost.of_run(runs[0].kernel) == Cost.of_run(runs[1].kernel)
 }
+
+// Task b's turns end at each multiple of 100, and a only preempts it by arriving before its last.
+fn switches_if_a_moves_at(tick: Int) -> Int {
+  counts("cores 2;task a;work {tick};move 1;end;task b;work 1000000000050;end").0
+}
+
+test switches_if_a_moves_at {
+  1                 => 4
+  999_999_999_999   => 4
+  1_000_000_000_000 => 3
+}

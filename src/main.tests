@@ -106,8 +106,12 @@ test "a wrong value is reported by name" {
     == "lazy: task bo read a wrong value from vec 3 on core 0"
 }
 
+// Like a real run, this only blames a bank that exists. `stet test --for` may have removed it.
 fn run_with_faulty_lazy(workload: Workload, policy: Policy) -> FinishedRun {
-  if policy is :lazy { fail WrongValue { task: 0, core: 1, bank: 1, register: 0 } }
+  if policy is :lazy and workload.banks.size > 1 {
+    fail WrongValue { task: 0, core: 1, bank: 1, register: 0 }
+  }
+
   scheduler.run(workload, policy)
 }
 

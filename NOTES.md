@@ -10,6 +10,13 @@
   left dirty on another core stays there until it's needed, since saving it would be a fetch.
 - **How does state get from one core to another?** Here it goes through the task's save area, so a
   fetch moves the bank twice. The processor has no direct path between cores.
+- **May a made-up value be the one that the script writes next?** Here it may, by chance, and then
+  that write changes nothing and causes no save. In an 8-bit register that's about one such write in
+  256, and which ones depends on the other tasks' writes. The alternative is to make up only values
+  that the script never gives, which a narrow register could run out of.
+- **Should a workload's size be limited?** Here it isn't. Each policy keeps every bank for every
+  core, so one task that fills a 64 MB bank on 4 cores takes 1.3 GB. A system that grants more
+  memory than it has may kill a far larger run, which then can't exit with 102.
 
 ## Rules that must always hold
 1. Under every policy, my task reads exactly the values it last wrote, or zeros if it wrote none.
@@ -31,6 +38,4 @@
 - A task has no habits at first, unless the workload says `habit 0 of N`, which makes adaptive eager.
 - `cores` comes before the first task, and a bank before its first use. Nothing is declared twice.
 - A workload needs a task, a `repeat` needs a body, and a value has to fit its register and a lane.
-- A made-up value always changes its bank. In a narrow register it may happen to be the value
-  that the script writes next, and then that write changes nothing.
 - A workload gives the same report every time. Policies are listed as eager, lazy, adaptive.

@@ -61,7 +61,9 @@ Cores, tasks and registers are numbered from 0. Each core takes its tasks in tur
 in lockstep. A `read`, `write`, `yield` or `move` takes one tick, as does a task's exit. Saving and
 loading take none, so every policy gets the same schedule. NOTES.md has the finer rules.
 
-A run of 1,024 tasks on 64 cores, with 7 million switches, takes about 4 seconds.
+A run of 1,024 tasks on 64 cores, with 7 million switches, takes about 4 seconds. The time grows
+with the instructions that are run and the switches, and not with the length of a `work` that nobody
+waits for. Every bank is kept for every core, even an idle one, and no size limit is set.
 
 ## What's proved, and what's tested
 The proofs cover every policy and workload. They begin with the parsed workload, and end with the
@@ -94,8 +96,8 @@ Indexes and sums that aren't proved safe are checked too, and a failure there en
 
 **Only tested**
 - Reading a workload, which includes turning register numbers into bytes.
-- The schedule: whose turn it is, how `work` and `repeat` advance, that every script runs to its
-  end, and the count of moves.
+- The schedule: whose turn it is, when a move arrives, how `work` and `repeat` advance, that every
+  script runs to its end, and the count of moves.
 - Adaptive's habits, and that no policy saves or loads a bank sooner than its row above says.
 - The `moved` column, printing each figure in its place, the options and the exit codes.
 

@@ -99,6 +99,21 @@ pub fn Kernel.switch_in(edit self, core: Core, task: Task) {
       every b in bank..@machine.bank_sizes.size { @machine.left_alone(old @machine, t, b) }
     }
 
+    invariant if @policy is :eager {
+      every t in 0..@machine.task_count() {
+        every b in 0..bank {
+          @machine.loads(t, b).fetches == 0
+            and if t == task {
+              @machine.core_of(t, b) == core
+            } else if @stages[t] is :running(other) {
+              @machine.core_of(t, b) == other
+            } else {
+              not @machine.is_dirty(t, b)
+            }
+        }
+      }
+    }
+
     edit history = record.banks[bank].history
     if @policy.acts_early(history, @habit) { @machine.load(core, task, bank) }
     history.begin_stint()

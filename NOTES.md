@@ -1,22 +1,7 @@
 # Notes
 
 ## Open questions
-- **What counts as a change to a bank?** Here, a write that alters at least one byte. Writing the
-  value that's already there leaves the bank clean, which is kinder than most real processors. A bank
-  that's changed and then changed back has still changed, so it's saved.
-- **Which habits should the adaptive policy follow?** Here there are two. A bank that a task usually
-  uses is loaded before it asks, which spares a trap. A task that usually moves is saved as soon as
-  it stops, which spares a fetch. That only saves the banks on the core where it stops. One that it
-  left dirty on another core stays there until it's needed, since saving it would be a fetch.
-- **How does state get from one core to another?** Here it goes through the task's save area, so a
-  fetch moves the bank twice. The processor has no direct path between cores.
-- **May a made-up value be the one that the script writes next?** Here it may, by chance, and then
-  that write changes nothing and causes no save. In an 8-bit register that's about one such write in
-  256, and which ones depends on the other tasks' writes. The alternative is to make up only values
-  that the script never gives, which a narrow register could run out of.
-- **Should a workload's size be limited?** Here it isn't. Each policy keeps every bank for every
-  core, so one task that fills a 64 MB bank on 4 cores takes 1.3 GB. A system that grants more
-  memory than it has may kill a far larger run, which then can't exit with 102.
+None.
 
 ## Rules that must always hold
 1. Under every policy, my task reads exactly the values it last wrote, or zeros if it wrote none.
@@ -25,17 +10,39 @@
 4. A bank that hasn't changed since its last save is never saved again.
 5. A bank that my task never touched takes no room in its save area.
 6. The bytes, traps and memory in the report are those that the run really took.
+7. Every cycle is counted once. Under each policy, the cycles in all, summed by bank and summed by
+   task are equal, and are exactly what the run's saves, restores, zeroings, traps and fetches cost
+   at my prices.
+8. Prices and limits never change the schedule, a policy's choices, or anything that the report says
+   without them.
+9. A policy that made a task wait beyond its limit is never called best.
+10. A long run needs no more memory for having more stints.
 
 ## Other rules
+- A bank changes when a write alters at least one byte. Writing the value that's already there
+  leaves it clean. A bank that's changed and then changed back has still changed, so it's saved.
+- Adaptive follows two habits. A bank that a task usually uses is loaded before it asks, and a task
+  that usually moves is saved as soon as it stops.
+- When a stint ends, a bank that the task left dirty on another core stays there until it's needed.
+- State gets from one core to another through the task's save area, so a fetch moves the bank twice.
+- A made-up value may by chance be the one that the script writes next. That write then changes
+  nothing, and causes no save.
+- A workload's size isn't limited. A system that grants more memory than it has may kill a very
+  large run, which then can't exit with 102.
 - Each time a task is switched in counts as a switch, including its first.
 - A task whose turn ends with nobody waiting keeps its core. That's no switch, and its stint goes on.
 - A `move` to the core that the task is on is a `yield`. Tasks only move when their scripts say so.
 - Within a tick, the lower core goes first. A task that moves joins its new queue when that tick is
   over, ahead of a task there whose turn ended in the same tick.
 - A finished task's banks are dropped without being saved. Its memory is reported as it was then.
-- A save is charged to the task whose values it keeps, even if another task's trap caused it.
+- A save's bytes are charged to the task whose values it keeps, even if another task's trap caused
+  it. Its cycles go to the task that waits.
 - Memory counts the saved banks' bytes, with no header or padding.
 - A task has no habits at first, unless the workload says `habit 0 of N`, which makes adaptive eager.
 - `cores` comes before the first task, and a bank before its first use. Nothing is declared twice.
 - A workload needs a task, a `repeat` needs a body, and a value has to fit its register and a lane.
+- A general price covers the banks that are declared below it too. A price of 0 is still a price: it
+  replaces the general one for its bank, allows limits and brings the tables of cycles.
+- A limit may come before the first price. With no price at all, the first limit's line is refused.
+- `per` goes up to 9,223,372,036,854,775,807, as every other count in a workload does.
 - A workload gives the same report every time. Policies are listed as eager, lazy, adaptive.

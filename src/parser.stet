@@ -1,7 +1,9 @@
 // Reads a workload file. README.md describes the format.
 import ./machine { Bank, Core }
 import ./policy { Habit, max_window }
-import ./workload { BankShape, Count, Instruction, Script, Span, Workload }
+import ./workload {
+  BankShape, Count, Cycles, Instruction, Operation, Price, Script, Span, Workload, max_cycles,
+}
 
 // No list can be longer than this, however much memory there is.
 const max_addressable = 1 << 48
@@ -90,6 +92,8 @@ fn Parser.add_declaration(edit self, words: [Str], line: Int) {
     }
     ["task", name] => @begin_task(name, @workload.tasks.size % @workload.cores, line)
     ["task", name, "on", core] => @begin_task(name, parse_core(core, @workload), line)
+    ["price", name, ..] if Operation.from_name(name) is some(operation) =>
+      @add_price(operation, words[2..])
     else => fail problem("expected {declaration_form(words[0])}")
   }
 }
@@ -100,7 +104,8 @@ table declaration_form(keyword: Str) -> Str {
   "habit"   => "'habit COUNT of COUNT'"
   "bank"    => "'bank NAME REGISTERS x BITS'"
   "task"    => "'task NAME [on CORE]'"
-  else      => "cores, quantum, habit, bank or task"
+  "price"   => "save, restore, zero, trap or fetch after 'price'"
+  else      => "cores, quantum, habit, bank, task or price"
 }
 
 fn Parser.declare(edit self, name: Str) {
@@ -110,6 +115,36 @@ fn Parser.declare(edit self, name: Str) {
 fn Parser.begin_task(edit self, name: Str, first_core: Core, line: Int) {
   @declare("task {name}")
   @open_task = OpenTask { line, script: Script { name, first_core, code: [] } }
+}
+
+fn Parser.add_price(edit self, operation: Operation, words: [Str]) {
+  if words.last_items(2) is ["for", name] {
+    price = parse_price(operation, words[..words.size - 2])
+    @declare("price {operation.name} for {name}")
+    @workload.prices[(operation, find_bank(name, @banks_by_name))] = price
+  } else {
+    price = parse_price(operation, words)
+    @declare("price {operation.name}")
+    @workload.prices[(operation, none)] = price
+  }
+}
+
+fn parse_price(operation: Operation, words: [Str]) -> Price {
+  match words {
+    [cycles, "per", bytes] if operation.is_priced_by_size => Price {
+      cycles: parse_cycles(cycles),
+      per: parse_count(bytes),
+    }
+    [cycles] if not operation.is_priced_by_size => Price { cycles: parse_cycles(cycles), per: none }
+    else => {
+      per = if operation.is_priced_by_size { " per BYTES" } else { "" }
+      fail problem("expected 'price {operation.name} CYCLES{per} [for BANK]'")
+    }
+  }
+}
+
+fn find_bank(name: Str, banks_by_name: Map<Text, Bank>) -> Bank {
+  banks_by_name.get(name) else fail problem("no bank named '{name}' is declared above")
 }
 
 fn parse_bank(name: Str, count: Str, width: Str) -> BankShape {
@@ -160,7 +195,7 @@ fn parse_span(
   workload: Workload,
   banks_by_name: Map<Text, Bank>,
 ) -> Span {
-  bank = banks_by_name.get(name) else fail problem("no bank named '{name}' is declared above")
+  bank = find_bank(name, banks_by_name)
   shape = workload.banks[bank]
   if registers == "all" { return Span { bank, start: 0, end: shape.size_in_bytes() } }
 
@@ -193,6 +228,8 @@ fn parse_core(word: Str, workload: Workload) -> Core {
 }
 
 fn parse_count(word: Str) -> Count { parse_number(word, 1, Int.max_value(), "a number") }
+
+fn parse_cycles(word: Str) -> Cycles { parse_number(word, 0, max_cycles, "a number of cycles") }
 
 fn parse_number(word: Str, low: Int, high: Int, what: Str) -> Int {
   if word.to_int() is some(number) and low <= number <= high { return number }

@@ -46,7 +46,7 @@ fn mistake(source: Str) -> Text {
 
 test mistake {
   ""                                => "1: expected at least one task"
-  "end"                             => "1: expected cores, quantum, habit, bank or task"
+  "end"                             => "1: expected cores, quantum, habit, bank, task or price"
   "bank v 4 64"                     => "1: expected 'bank NAME REGISTERS x BITS'"
   "bank v 4 x 12"                   => "1: a register's width has to be a multiple of 8 bits"
   "bank v 9223372036854775807 x 64" => "1: the bank is too large to address"
@@ -76,4 +76,44 @@ test step_mistake {
   "move 1"        => "3: expected a core from 0 to 0, but found '1'"
   "work 0"        => "3: expected a number from 1 to 9223372036854775807, but found '0'"
   "task b"        => "3: expected read, write, work, yield, move, repeat or end"
+}
+
+test "prices are read, in general and for one bank" {
+  workload = parse("""
+    price save 2 per 64
+    bank vec 1 x 8
+    bank for 1 x 8
+    price trap 900 for for
+    task a
+    end
+    price trap 0
+    price zero 1000000000 per 1 for vec
+    """)
+
+  expect workload.prices.size == 4
+  expect workload.prices.get((:save, none)) == Price { cycles: 2, per: 64 }
+  expect workload.prices.get((:trap, 1)) == Price { cycles: 900, per: none }
+  expect workload.prices.get((:trap, none)) == Price { cycles: 0, per: none }
+  expect workload.prices.get((:zero, 0)) == Price { cycles: 1_000_000_000, per: 1 }
+}
+
+fn price_mistake(lines: Str) -> Text { mistake("bank v 4 x 8;{lines};bank w 1 x 8;task a;end") }
+
+test price_mistake {
+  "price trap 5 for v;price trap 5;price fetch 5" => "accepted"
+  "price"                                         => "2: expected save, restore, zero, trap or fetch after 'price'"
+  "price load 1"                                  => "2: expected save, restore, zero, trap or fetch after 'price'"
+  "price save 2"                                  => "2: expected 'price save CYCLES per BYTES [for BANK]'"
+  "price zero 2 for v"                            => "2: expected 'price zero CYCLES per BYTES [for BANK]'"
+  "price restore 2 for v per 8"                   => "2: expected 'price restore CYCLES per BYTES [for BANK]'"
+  "price trap 2 per 8"                            => "2: expected 'price trap CYCLES [for BANK]'"
+  "price fetch 2 for"                             => "2: expected 'price fetch CYCLES [for BANK]'"
+  "price fetch for v"                             => "2: expected 'price fetch CYCLES [for BANK]'"
+  "price trap -1"                                 => "2: expected a number of cycles from 0 to 1000000000, but found '-1'"
+  "price trap 1000000001"                         => "2: expected a number of cycles from 0 to 1000000000, but found '1000000001'"
+  "price save 1 per 0"                            => "2: expected a number from 1 to 9223372036854775807, but found '0'"
+  "price trap 1 for w"                            => "2: no bank named 'w' is declared above"
+  "price save 1 per 2;price save 1 per 3"         => "3: 'price save' is given twice"
+  "price trap 5 for v;price trap 6 for v"         => "3: 'price trap for v' is given twice"
+  "task b;price trap 1;end"                       => "3: expected read, write, work, yield, move, repeat or end"
 }

@@ -4,13 +4,28 @@ import ./policy { Habit }
 
 pub type Count = Int where it >= 1
 
+pub const max_cycles = 1_000_000_000
+pub type Cycles = Int where 0 <= it <= max_cycles
+
 pub data Workload {
   cores: Size = 1,
   quantum: Count = 100,  // the most ticks in a task's turn
   habit: Habit = Habit {},
   banks: List<BankShape> = [],
   tasks: List<Script> = [],
+  prices: Map<(Operation, Bank?), Price> = Map(),  // A general price has no bank.
 }
+
+pub table Operation | is_priced_by_size: Bool {
+  save              | true
+  restore           | true
+  zero              | true
+  trap              | false
+  fetch             | false
+}
+
+// So many cycles for every `per` bytes, or else whatever the size.
+pub data Price { cycles: Cycles, per: Count? }
 
 pub data BankShape { name: Text, registers: Size, register_bytes: Size }
 

@@ -1,5 +1,5 @@
 // Reads a workload file. README.md describes the format.
-import ./machine { Bank, Core }
+import ./machine { Bank, Core, Task }
 import ./policy { Habit, max_window }
 import ./workload {
   BankShape, Count, Cycles, Instruction, Operation, Price, Script, Span, Workload, max_cycles,
@@ -22,7 +22,9 @@ type Parser {
   workload: Workload = Workload {},
   declared: Set<Text> = Set(),
   banks_by_name: Map<Text, Bank> = Map(),
+  tasks_by_name: Map<Text, Task> = Map(),
   open_task: OpenTask? = none,
+  first_limit_line: Int? = none,
 }
 
 pub fn parse(source: Str) -> Workload {
@@ -33,6 +35,10 @@ pub fn parse(source: Str) -> Workload {
     words = text.cut('#').0.words().list()
     if words.is_empty() { continue }
     parser.add_line(words, line) catch e { fail Mistake { line, message: e.message } }
+  }
+
+  if parser.first_limit_line is some(line) and parser.workload.prices.is_empty() {
+    fail Mistake { line, message: "a limit needs at least one price" }
   }
 
   if parser.open_task is some(task) {
@@ -94,6 +100,12 @@ fn Parser.add_declaration(edit self, words: [Str], line: Int) {
     ["task", name, "on", core] => @begin_task(name, parse_core(core, @workload), line)
     ["price", name, ..] if Operation.from_name(name) is some(operation) =>
       @add_price(operation, words[2..])
+    ["limit", name, cycles] => {
+      task = @tasks_by_name.get(name) else fail problem("no task named '{name}' is declared above")
+      @declare("limit {name}")
+      @workload.tasks[task].limit = parse_cycles(cycles)
+      if @first_limit_line is none { @first_limit_line = line }
+    }
     else => fail problem("expected {declaration_form(words[0])}")
   }
 }
@@ -105,7 +117,8 @@ table declaration_form(keyword: Str) -> Str {
   "bank"    => "'bank NAME REGISTERS x BITS'"
   "task"    => "'task NAME [on CORE]'"
   "price"   => "save, restore, zero, trap or fetch after 'price'"
-  else      => "cores, quantum, habit, bank, task or price"
+  "limit"   => "'limit TASK CYCLES'"
+  else      => "cores, quantum, habit, bank, task, price or limit"
 }
 
 fn Parser.declare(edit self, name: Str) {
@@ -114,6 +127,7 @@ fn Parser.declare(edit self, name: Str) {
 
 fn Parser.begin_task(edit self, name: Str, first_core: Core, line: Int) {
   @declare("task {name}")
+  @tasks_by_name[name] = @workload.tasks.size
   @open_task = OpenTask { line, script: Script { name, first_core, code: [] } }
 }
 

@@ -46,7 +46,7 @@ fn mistake(source: Str) -> Text {
 
 test mistake {
   ""                                => "1: expected at least one task"
-  "end"                             => "1: expected cores, quantum, habit, bank, task or price"
+  "end"                             => "1: expected cores, quantum, habit, bank, task, price or limit"
   "bank v 4 64"                     => "1: expected 'bank NAME REGISTERS x BITS'"
   "bank v 4 x 12"                   => "1: a register's width has to be a multiple of 8 bits"
   "bank v 9223372036854775807 x 64" => "1: the bank is too large to address"
@@ -116,4 +116,21 @@ test price_mistake {
   "price save 1 per 2;price save 1 per 3"         => "3: 'price save' is given twice"
   "price trap 5 for v;price trap 6 for v"         => "3: 'price trap for v' is given twice"
   "task b;price trap 1;end"                       => "3: expected read, write, work, yield, move, repeat or end"
+}
+
+test "a limit is read, even before the first price" {
+  workload = parse("task a\nend\ntask b\nend\nlimit b 0\nprice trap 0")
+  expect workload.tasks[0].limit is none and workload.tasks[1].limit == 0
+}
+
+fn limit_mistake(lines: Str) -> Text { mistake("task a;end;task b;end;{lines}") }
+
+test limit_mistake {
+  "price trap 1;limit a 1000000000"   => "accepted"
+  "price trap 1;limit a 1000000001"   => "6: expected a number of cycles from 0 to 1000000000, but found '1000000001'"
+  "price trap 1;limit a"              => "6: expected 'limit TASK CYCLES'"
+  "price trap 1;limit c 1;task c;end" => "6: no task named 'c' is declared above"
+  "price trap 1;limit a 1;limit a 1"  => "7: 'limit a' is given twice"
+  "price trap 1;task c;limit c 1;end" => "7: expected read, write, work, yield, move, repeat or end"
+  "limit b 10;limit a 10"             => "5: a limit needs at least one price"
 }

@@ -31,7 +31,12 @@ pub data BankShape { name: Text, registers: Size, register_bytes: Size }
 
 pub fn BankShape.size_in_bytes(self) -> Size { @registers * @register_bytes }
 
-pub data Script { name: Text, first_core: Core, code: List<Instruction> }
+pub data Script {
+  name: Text,
+  first_core: Core,
+  code: List<Instruction>,
+  limit: Cycles? = none,  // the longest that one stint may wait
+}
 
 pub spec fn Script.writes_to(self, bank: Int) -> Bool {
   any instruction in @code { instruction is :write(span, _) and span.bank == bank }

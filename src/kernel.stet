@@ -115,7 +115,7 @@ pub fn Kernel.switch_in(edit self, core: Core, task: Task) {
     }
 
     edit history = record.banks[bank].history
-    if @policy.acts_early(history, @habit) { @machine.load(core, task, bank) }
+    if @policy.acts_early(history, @habit) { _ = @machine.load(core, task, bank) }
     history.begin_stint()
   }
 }
@@ -133,7 +133,7 @@ pub fn Kernel.switch_out(edit self, core: Core, task: Task) {
 
   // Saving early is meant to spare a fetch, and saving a bank that's on another core would be one.
   for bank in 0..@machine.bank_sizes.size {
-    if @machine.is_loaded(core, task, bank) { @machine.save(task, bank) }
+    if @machine.is_loaded(core, task, bank) { _ = @machine.save(task, bank) }
   }
 }
 
@@ -159,7 +159,7 @@ fn Kernel.touch(edit self, core: Core, task: Task, bank: Bank) {
   bank_use.history.mark()
   if not @machine.is_loaded(core, task, bank) {
     bank_use.traps += 1
-    @machine.load(core, task, bank)
+    _ = @machine.load(core, task, bank)
   }
 }
 

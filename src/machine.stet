@@ -19,6 +19,9 @@ pub data Loads {
   fetches: Int = 0,   // after another core had been interrupted to save it
 }
 
+// What one `save` or `load` took, whichever tasks' values it moved. It's all for the same bank.
+pub data Effort { saves: Int = 0, restores: Int = 0, clears: Int = 0, fetches: Int = 0 }
+
 // Where one task's bank is. It's on at most one core, and is dirty if it has changed there since it
 // was last saved.
 type Placement { core: Core? = none, is_dirty: Bool = false, loads: Loads = Loads {} }
@@ -241,7 +244,7 @@ pub fn Machine.save_area_size(self, task: Task) -> Size {
 pub fn Machine.read(self, core: Core, bank: Bank) -> [u8] { @registers[core][bank].bytes }
 
 // Saves the task's bank if it's dirty. It stays on its core.
-pub fn Machine.save(edit self, task: Task, bank: Bank) {
+pub fn Machine.save(edit self, task: Task, bank: Bank) -> Effort {
   proved require task < @task_count() and bank < @bank_sizes.size
   claim @only_moved_state(old self)
   claim not @is_dirty(task, bank) and @registers == old @registers
@@ -252,11 +255,14 @@ pub fn Machine.save(edit self, task: Task, bank: Bank) {
   if placement.is_dirty and placement.core is some(core) {
     @areas[task].store(bank, @registers[core][bank].bytes)
     placement.is_dirty = false
+    return Effort { saves: 1 }
   }
+
+  Effort {}
 }
 
 // Takes the task's bank off whichever core has it.
-fn Machine.evict(edit self, task: Task, bank: Bank) {
+fn Machine.evict(edit self, task: Task, bank: Bank) -> Effort {
   proved require task < @task_count() and bank < @bank_sizes.size
   claim @only_moved_state(old self)
   claim @left_all_but(old self, task, bank) and @core_of(task, bank) is none
@@ -265,12 +271,13 @@ fn Machine.evict(edit self, task: Task, bank: Bank) {
     @registers[core][bank].owner == if row[bank].owner == task { none } else { row[bank].owner }
   }
 
-  @save(task, bank)
+  effort = @save(task, bank)
   if @placements[task][bank].core.take() is some(core) { @registers[core][bank].owner = none }
+  effort
 }
 
 // Puts the task's bank on this core, unless it's there already.
-pub fn Machine.load(edit self, core: Core, task: Task, bank: Bank) {
+pub fn Machine.load(edit self, core: Core, task: Task, bank: Bank) -> Effort {
   proved require @has(core, task, bank)
   claim @only_moved_state(old self) and @is_loaded(core, task, bank)
   claim @counted_every_fetch(old self, core)
@@ -288,18 +295,19 @@ pub fn Machine.load(edit self, core: Core, task: Task, bank: Bank) {
     }
   }
 
-  if @is_loaded(core, task, bank) { return }
-  if @registers[core][bank].owner is some(other) { @evict(other, bank) }
+  if @is_loaded(core, task, bank) { return Effort {} }
+  var saves = 0
+  if @registers[core][bank].owner is some(other) { saves += @evict(other, bank).saves }
 
   // A copy on another core has to go even if it's clean, or the task would find it there, out of
   // date, when it moved back.
   is_fetch = @is_dirty(task, bank)
-  @evict(task, bank)
+  saves += @evict(task, bank).saves
   prove @only_moved_state(old self)
-  @restore(core, task, bank, is_fetch)
+  Effort { ..@restore(core, task, bank, is_fetch), saves }
 }
 
-fn Machine.restore(edit self, core: Core, task: Task, bank: Bank, is_fetch: Bool) {
+fn Machine.restore(edit self, core: Core, task: Task, bank: Bank, is_fetch: Bool) -> Effort {
   proved require @has(core, task, bank)
   proved require @registers[core][bank].owner is none and @placements[task][bank].core is none
   claim @only_moved_state(old self) and @is_loaded(core, task, bank)
@@ -312,6 +320,7 @@ fn Machine.restore(edit self, core: Core, task: Task, bank: Bank, is_fetch: Bool
   placement.core = core
   if was_saved { placement.loads.restores += 1 } else { placement.loads.clears += 1 }
   if is_fetch { placement.loads.fetches += 1 }
+  Effort { restores: Int(was_saved), clears: Int(not was_saved), fetches: Int(is_fetch) }
 }
 
 pub fn Machine.write(edit self, core: Core, task: Task, bank: Bank, start: Size, bytes: [u8]) {

@@ -5,16 +5,16 @@ const vec = 0
 // Two cores and two tasks. Ann has written to the only bank on core 0, and hasn't been saved.
 fn after_ann_writes() -> Machine {
   var machine = Machine.new([2], cores: 2, tasks: 2)
-  machine.load(0, ann, vec)
+  _ = machine.load(0, ann, vec)
   machine.write(0, ann, vec, 0, [1, 2])
   machine
 }
 
 test "a task that takes over a bank sees zeros, and its owner gets it back whole" {
   var machine = after_ann_writes()
-  machine.load(0, bo, vec)
+  _ = machine.load(0, bo, vec)
   expect machine.read(0, vec) == [0, 0]
-  machine.load(0, ann, vec)
+  _ = machine.load(0, ann, vec)
   expect machine.read(0, vec) == [1, 2]
   expect machine.loads(ann, vec) == Loads { clears: 1, restores: 1 }
   expect machine.save_area_size(ann) == 2 and machine.save_area_size(bo) == 0
@@ -22,36 +22,49 @@ test "a task that takes over a bank sees zeros, and its owner gets it back whole
 
 test "a dirty bank is fetched from another core, and a clean one needn't be" {
   var machine = after_ann_writes()
-  machine.load(1, ann, vec)
+  _ = machine.load(1, ann, vec)
   expect machine.read(1, vec) == [1, 2]
-  machine.load(0, ann, vec)
+  _ = machine.load(0, ann, vec)
   expect machine.loads(ann, vec) == Loads { clears: 1, restores: 2, fetches: 1 }
 }
 
 test "a task that moves back doesn't find its old copy" {
   var machine = after_ann_writes()
-  machine.load(1, ann, vec)
+  _ = machine.load(1, ann, vec)
   machine.write(1, ann, vec, 1, [9])
-  machine.save(ann, vec)
-  machine.load(0, ann, vec)
+  _ = machine.save(ann, vec)
+  _ = machine.load(0, ann, vec)
   expect machine.read(0, vec) == [1, 9]
 }
 
 test "a bank is only saved again once a write has changed it" {
   var machine = after_ann_writes()
-  machine.save(ann, vec)
-  machine.save(ann, vec)
+  _ = machine.save(ann, vec)
+  _ = machine.save(ann, vec)
   machine.write(0, ann, vec, 0, [1, 2])
-  machine.save(ann, vec)
+  _ = machine.save(ann, vec)
   expect machine.saves(ann, vec) == 1
   machine.write(0, ann, vec, 0, [1, 3])
-  machine.save(ann, vec)
+  _ = machine.save(ann, vec)
   expect machine.saves(ann, vec) == 2
 }
 
 test "a finished task's values are neither saved nor seen" {
   var machine = after_ann_writes()
   machine.discard(ann, vec)
-  machine.load(0, bo, vec)
+  _ = machine.load(0, bo, vec)
   expect machine.read(0, vec) == [0, 0] and machine.saves(ann, vec) == 0
+}
+
+test "a save and a load say what they took" {
+  var machine = after_ann_writes()
+  expect machine.load(0, ann, vec) == Effort {}
+  expect machine.load(1, bo, vec) == Effort { clears: 1 }
+  machine.write(1, bo, vec, 0, [3, 4])
+
+  // Bo's bank is in the way, and Ann's is dirty on the other core.
+  expect machine.load(1, ann, vec) == Effort { saves: 2, restores: 1, fetches: 1 }
+  expect machine.save(ann, vec) == Effort {}
+  machine.write(1, ann, vec, 0, [5, 6])
+  expect machine.save(ann, vec) == Effort { saves: 1 }
 }

@@ -1,0 +1,93 @@
+// Prices the kernel's work in cycles, and books each cycle to a bank and to the task that waits.
+//
+// It only keeps running totals, so its size doesn't depend on the number of stints. Cycles are
+// i128s, since at the highest price a run that moves 10 GB already overflows an Int.
+import ./machine { Bank, Effort, Task }
+import ./workload { Cycles, Operation, Workload }
+
+pub type Cause = switching | trapping
+
+// What each operation on one bank costs.
+pub data Rates { save: i128, restore: i128, zero: i128, trap: i128, fetch: i128 }
+
+pub data Spent { switching: i128 = 0, trapping: i128 = 0 }
+
+// `worst` is the longest wait of any one stint, and `late` is a count of stints.
+pub data Waits { spent: Spent = Spent {}, worst: i128 = 0, late: Int = 0 }
+
+// `wait` is that of the task's current stint so far, or of its next if it has stopped.
+type Account { limit: Cycles?, wait: i128 = 0, waits: Waits = Waits {} }
+
+pub type Ledger {
+  pub readonly rates: List<Rates>,  // by bank
+  pub readonly banks: List<Spent>,
+  accounts: List<Account>,  // by task
+}
+
+pub fn Ledger.new(workload: Workload) -> Ledger {
+  Ledger {
+    rates: List.filled_by(workload.banks.size, bank => Rates {
+      save: rate(workload, :save, bank),
+      restore: rate(workload, :restore, bank),
+      zero: rate(workload, :zero, bank),
+      trap: rate(workload, :trap, bank),
+      fetch: rate(workload, :fetch, bank),
+    }),
+    banks: List.filled(workload.banks.size, Spent {}),
+    accounts: workload.tasks.map(script => Account { limit: script.limit }),
+  }
+}
+
+fn rate(workload: Workload, operation: Operation, bank: Bank) -> i128 {
+  price =
+    workload.prices.get((operation, bank)) else workload.prices.get((operation, none)) else return 0
+  per = price.per else return price.cycles
+  i128(price.cycles) * workload.banks[bank].size_in_bytes().ceil_div(per)
+}
+
+// Books the effort to the bank and to the waiting task. If it's for a trap, so is the trap's price.
+pub fn Ledger.charge(edit self, waiter: Task, bank: Bank, cause: Cause, effort: Effort) {
+  rates = @rates[bank]
+  cycles = rates.save * effort.saves
+    + rates.restore * effort.restores
+    + rates.zero * effort.clears
+    + rates.fetch * effort.fetches
+    + if cause is :trapping { rates.trap } else { 0 }
+
+  @banks[bank].add(cause, cycles)
+  @accounts[waiter].add(cause, cycles)
+}
+
+// Whatever the task waits for after this belongs to its next stint.
+pub fn Ledger.end_stint(edit self, task: Task) { @accounts[task].wait = 0 }
+
+pub fn Ledger.waits_of(self, task: Task) -> Waits { @accounts[task].waits }
+
+pub fn Ledger.total(self) -> Waits {
+  var total = Waits {}
+  for account in @accounts {
+    total.spent.switching += account.waits.spent.switching
+    total.spent.trapping += account.waits.spent.trapping
+    total.worst = max(total.worst, account.waits.worst)
+    total.late += account.waits.late
+  }
+
+  total
+}
+
+// A stint is counted as late at the moment that its wait passes the limit.
+fn Account.add(edit self, cause: Cause, cycles: i128) {
+  if @limit is some(limit) and @wait <= limit < @wait + cycles { @waits.late += 1 }
+  @wait += cycles
+  @waits.worst = max(@waits.worst, @wait)
+  @waits.spent.add(cause, cycles)
+}
+
+fn Spent.add(edit self, cause: Cause, cycles: i128) {
+  match cause {
+    :switching => @switching += cycles
+    :trapping => @trapping += cycles
+  }
+}
+
+pub fn Spent.cycles(self) -> i128 { @switching + @trapping }

@@ -1,0 +1,54 @@
+import ./parser
+
+const ann = 0
+const bo = 1
+const vec = 0
+const tile = 1
+
+// Vec has 100 bytes, and tile is the largest bank there can be. Lines are separated by semicolons.
+fn ledger_with(lines: Str) -> Ledger {
+  source = "bank vec 100 x 8;bank tile {1 << 48} x 8;task ann;end;task bo;end;{lines}"
+  Ledger.new(parser.parse(source.replace(";", "\n")))
+}
+
+fn price_of_saving_vec(lines: Str) -> i128 { ledger_with(lines).rates[vec].save }
+
+test price_of_saving_vec {
+  "price save 3 per 50"                               => 6
+  "price save 3 per 49"                               => 9
+  "price save 3 per 9223372036854775807"              => 3
+  "price save 3 per 1;price save 0 per 1 for vec"     => 0
+  "price save 7 per 100 for vec;price save 3 per 1"   => 7
+  "price save 3 per 1 for tile;price restore 3 per 1" => 0
+}
+
+test "a trap and a fetch cost their price on top of what they cause" {
+  var ledger = ledger_with(
+    "price save 1 per 100;price restore 10 per 100;price zero 100 per 100;price trap 1000;price fetch 10000"
+  )
+  ledger.charge(bo, vec, :trapping, Effort { saves: 2, restores: 1, fetches: 1 })
+  ledger.charge(bo, vec, :switching, Effort { clears: 1 })
+  spent = Spent { switching: 100, trapping: 11_012 }
+  expect ledger.banks == [spent, Spent {}]
+  expect ledger.waits_of(ann) == Waits {} and ledger.waits_of(bo) == Waits { spent, worst: 11_112 }
+}
+
+test "a stint is late once, and only if it waits longer than its task's limit" {
+  var ledger = ledger_with("price trap 10;limit ann 20")
+  for traps in [2, 0, 4, 3, 1] {
+    for task in [ann, bo] {
+      for _ in 0..traps { ledger.charge(task, vec, :trapping, Effort {}) }
+      ledger.end_stint(task)
+    }
+  }
+
+  expect ledger.waits_of(ann) == Waits { spent: Spent { trapping: 100 }, worst: 40, late: 2 }
+  expect ledger.waits_of(bo).late == 0
+  expect ledger.total() == Waits { spent: Spent { trapping: 200 }, worst: 40, late: 2 }
+}
+
+test "the highest price of the largest bank is exact" {
+  var ledger = ledger_with("price zero 1000000000 per 1;price trap 1")
+  ledger.charge(ann, tile, :trapping, Effort { clears: 1 })
+  expect ledger.total().spent.cycles().text() == "281474976710656000000001"
+}

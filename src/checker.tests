@@ -1,13 +1,16 @@
+import ./ledger { Ledger }
 import ./machine { Machine }
 import ./parser
 import ./policy { Habit }
 
 const both_registers = Span { bank: 0, start: 0, end: 20 }
 
-fn new_checker() -> Checker { Checker.new(parser.parse("bank x87 2 x 80\ntask a\nend")) }
+fn x87() -> Workload { parser.parse("bank x87 2 x 80\ntask a\nend") }
+
+fn new_checker() -> Checker { Checker.new(x87()) }
 
 fn new_kernel() -> Kernel {
-  var kernel = Kernel.new(Machine.new([20], cores: 1, tasks: 1), :lazy, Habit {})
+  var kernel = Kernel.new(Machine.new([20], cores: 1, tasks: 1), :lazy, Habit {}, Ledger.new(x87()))
   kernel.switch_in(0, 0)
   kernel
 }
@@ -32,12 +35,14 @@ test "one byte that the task didn't write is caught, wherever it is" {
 }
 
 test "a made-up value always changes an 8-bit register" {
-  var checker = Checker.new(parser.parse("bank flags 1 x 8\ntask a\nend"))
-  var kernel = Kernel.new(Machine.new([1], cores: 1, tasks: 1), :eager, Habit {})
+  workload = parser.parse("bank flags 1 x 8\ntask a\nend")
+  var checker = Checker.new(workload)
+  var kernel =
+    Kernel.new(Machine.new([1], cores: 1, tasks: 1), :eager, Habit {}, Ledger.new(workload))
   for _ in 0..2000 {
     kernel.switch_in(0, 0)
     checker.write(edit kernel, 0, 0, Span { bank: 0, start: 0, end: 1 }, none)
-    kernel.switch_out(0, 0)
+    kernel.switch_out(0, 0, waiter: 0)
   }
 
   expect kernel.machine.saves(0, 0) == 2000

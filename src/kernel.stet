@@ -1,4 +1,5 @@
 // The kernel's task switch and trap handler, which apply a policy to the machine.
+import ./ledger { Ledger }
 import ./machine { Bank, Core, Machine, Task }
 import ./policy { Habit, History, Policy }
 
@@ -13,6 +14,7 @@ pub type Stage = stopped | running(Core) | exited
 pub type Kernel {
   pub readonly machine: Machine,
   pub readonly policy: Policy,
+  pub readonly ledger: Ledger,
   habit: Habit,
   tasks: List<TaskRecord>,
   pub readonly stages: ProofOnly<List<Stage>>,  // by task
@@ -62,7 +64,12 @@ spec fn Kernel.counted_trap(self, before: Kernel, core: Core, task: Task, bank: 
   }
 }
 
-pub fn Kernel.new(take machine: Machine, policy: Policy, habit: Habit) -> Kernel {
+pub fn Kernel.new(
+  take machine: Machine,
+  policy: Policy,
+  habit: Habit,
+  take ledger: Ledger,
+) -> Kernel {
   proved require machine.is_unused()
   claim identical(result.machine, old machine) and result.policy == policy
   claim every stage in result.stages { stage is :stopped }
@@ -73,7 +80,7 @@ pub fn Kernel.new(take machine: Machine, policy: Policy, habit: Habit) -> Kernel
   record = TaskRecord { banks: List.filled(machine.bank_sizes.size, BankUse {}) }
   tasks = List.filled(machine.task_count(), record)
   spec stages = tasks.map(_ => Stage.stopped)
-  Kernel { machine, policy, habit, tasks, stages: proof_only(stages) }
+  Kernel { machine, policy, ledger, habit, tasks, stages: proof_only(stages) }
 }
 
 pub fn Kernel.traps(self, task: Task, bank: Bank) -> Int { @tasks[task].banks[bank].traps }
@@ -115,12 +122,16 @@ pub fn Kernel.switch_in(edit self, core: Core, task: Task) {
     }
 
     edit history = record.banks[bank].history
-    if @policy.acts_early(history, @habit) { _ = @machine.load(core, task, bank) }
+    if @policy.acts_early(history, @habit) {
+      @ledger.charge(task, bank, :switching, @machine.load(core, task, bank))
+    }
+
     history.begin_stint()
   }
 }
 
-pub fn Kernel.switch_out(edit self, core: Core, task: Task) {
+// The next stint of `waiter` waits for whatever is saved.
+pub fn Kernel.switch_out(edit self, core: Core, task: Task, waiter: Task) {
   require core < @machine.core_count() and task < @machine.task_count()
   proved require @is_at(task, :running(core))
   claim @stages == (old @stages).with_item_at(task, :stopped)
@@ -129,11 +140,14 @@ pub fn Kernel.switch_out(edit self, core: Core, task: Task) {
   claim if @policy is :lazy { identical(@machine, old @machine) }
 
   @stages = proof_only(@stages.with_item_at(task, :stopped))
+  @ledger.end_stint(task)
   if not @policy.acts_early(@tasks[task].moves, @habit) { return }
 
   // Saving early is meant to spare a fetch, and saving a bank that's on another core would be one.
   for bank in 0..@machine.bank_sizes.size {
-    if @machine.is_loaded(core, task, bank) { _ = @machine.save(task, bank) }
+    if @machine.is_loaded(core, task, bank) {
+      @ledger.charge(waiter, bank, :switching, @machine.save(task, bank))
+    }
   }
 }
 
@@ -159,7 +173,7 @@ fn Kernel.touch(edit self, core: Core, task: Task, bank: Bank) {
   bank_use.history.mark()
   if not @machine.is_loaded(core, task, bank) {
     bank_use.traps += 1
-    _ = @machine.load(core, task, bank)
+    @ledger.charge(task, bank, :trapping, @machine.load(core, task, bank))
   }
 }
 

@@ -1,16 +1,19 @@
+import ./parser
+
 const ann = 0
 const bo = 1
 const vec = 0
 
 fn kernel_with(policy: Policy) -> Kernel {
-  Kernel.new(Machine.new([1], cores: 2, tasks: 2), policy, Habit {})
+  ledger = Ledger.new(parser.parse("bank vec 1 x 8\ntask ann\nend\ntask bo\nend"))
+  Kernel.new(Machine.new([1], cores: 2, tasks: 2), policy, Habit {}, ledger)
 }
 
 // Switches the task in, has it write the value if there is one, and switches it out.
 fn Kernel.stint(edit self, core: Core, task: Task, value: u8?) {
   @switch_in(core, task)
   if value is some(byte) { @write(core, task, vec, 0, [byte]) }
-  @switch_out(core, task)
+  @switch_out(core, task, waiter: task)
 }
 
 // Ann's saves, restores, traps and fetches.

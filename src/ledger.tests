@@ -1,4 +1,7 @@
+import ./model { Charge, random_priced_plan, run_model }
 import ./parser
+import ./policy { Policy }
+import ./scheduler
 
 const ann = 0
 const bo = 1
@@ -51,4 +54,42 @@ test "the highest price of the largest bank is exact" {
   var ledger = ledger_with("price zero 1000000000 per 1;price trap 1")
   ledger.charge(ann, tile, :trapping, Effort { clears: 1 })
   expect ledger.total().spent.cycles().text() == "281474976710656000000001"
+}
+
+fn spent_on(charges: [Charge]) -> Spent {
+  Spent {
+    switching: charges.sum(charge => if charge.is_trapping { 0 } else { charge.cycles }),
+    trapping: charges.sum(charge => if charge.is_trapping { charge.cycles } else { 0 }),
+  }
+}
+
+test "every bank's cycles and every task's waits agree with the model" (seed: u32) {
+  plan = random_priced_plan(seed)
+  workload = parser.parse(plan.source())
+  for policy in Policy.all {
+    model = run_model(plan, policy.name)
+    ledger = scheduler.run(workload, policy).kernel.ledger
+    for task, expected in model.tasks {
+      stints = expected.stints
+      expect ledger.waits_of(task) == Waits {
+        spent: spent_on(stints.flat_map(stint => stint.charges)),
+        worst: stints.map(stint => stint.wait()).max() else 0,
+        late: stints.count(stint => plan.tasks[task].limit is some(limit) and stint.wait() > limit),
+      }
+    }
+
+    charges = model.tasks.flat_map(task => task.stints.flat_map(stint => stint.charges))
+    for bank, spent in ledger.banks {
+      expect spent == spent_on(charges.filter(charge => charge.bank == bank))
+    }
+  }
+}
+
+// Ann stops twice with vec changed: first for Bo, and then to move, just before Cy takes the core.
+test "the saves at a stint's end go to the next stint on the core, unless the task is moving" {
+  source =
+    "cores 2;bank vec 1 x 8;price save 7 per 1;task ann;write vec 0;yield;write vec 0;move 1;end;"
+      + "task bo on 0;end;task cy on 0;yield;end"
+  ledger = scheduler.run(parser.parse(source.replace(";", "\n")), :eager).kernel.ledger
+  expect [0, 1, 2].map(task => ledger.waits_of(task).spent.switching) == [7, 7, 0]
 }

@@ -22,7 +22,9 @@ pub type Step =
   | again(Int, List<Step>)
   | stop
 
-pub data TaskPlan { on: Int?, steps: List<Step> }
+pub data TaskPlan { on: Int?, steps: List<Step>, limit: Int? = none }
+
+pub data PricePlan { what: Text, bank: Int?, cycles: Int, per: Int? }
 
 // The settings start as README.md's defaults, and `settings` has the lines that change them.
 pub data Plan {
@@ -33,6 +35,7 @@ pub data Plan {
   of_last: Int = 3,
   banks: List<BankPlan> = [],
   tasks: List<TaskPlan> = [],
+  prices: List<PricePlan> = [],
 }
 
 pub fn random_plan(seed: u32) -> Plan {
@@ -67,6 +70,31 @@ pub fn random_plan(seed: u32) -> Plan {
     })
 
     plan.tasks.push(TaskPlan { on, steps: if rng.chance(0.05) { [] } else { phases } })
+  }
+
+  plan
+}
+
+// Most prices are small, so that policies often tie, and waits often fall right on a limit.
+pub fn random_priced_plan(seed: u32) -> Plan {
+  var plan = random_plan(seed), rng = random.new(~seed)
+  for what in ["save", "restore", "zero", "trap", "fetch"] {
+    for bank in -1..plan.banks.size {
+      if not rng.chance(if bank < 0 { 0.6 } else { 0.2 }) { continue }
+      plan.prices.push(PricePlan {
+        what,
+        bank: if bank < 0 { none } else { bank },
+        cycles: if rng.chance(0.03) { 1_000_000_000 } else { rng.below(5) },
+        per: if what is "trap" | "fetch" { none } else { [1, 7, 8, 64, 1000][rng.below(5)] },
+      })
+    }
+  }
+
+  rng.shuffle(edit plan.prices)
+  for edit task in plan.tasks {
+    if not plan.prices.is_empty() and rng.chance(0.4) {
+      task.limit = rng.below([10, 50, 1000][rng.below(3)])
+    }
   }
 
   plan
@@ -116,6 +144,13 @@ pub fn Plan.source(self) -> Text {
   for index, task in @tasks {
     placing = task.on.map(core => " on {core}") else ""
     text.add("task t{index}{placing}\n{script(task.steps)}end\n")
+    if task.limit is some(cycles) { text.add("limit t{index} {cycles}\n") }
+  }
+
+  for price in @prices {
+    per = price.per.map(bytes => " per {bytes}") else ""
+    target = price.bank.map(bank => " for b{bank}") else ""
+    text.add("price {price.what} {price.cycles}{per}{target}\n")
   }
 
   text
@@ -150,7 +185,24 @@ fn unroll(steps: [Step], edit ticks: Deque<Step>) {
   }
 }
 
-pub data Stint { core: Int, moved: Bool, used: List<Int> = [] }
+// One save, restore, zeroing, trap or fetch.
+pub data Charge { bank: Int, cycles: Int, is_trapping: Bool }
+
+fn Plan.charge(self, what: Str, bank: Int, is_trapping: Bool) -> Charge {
+  own = @prices.first_where(price => price.what == what and price.bank == bank)
+  general = @prices.first_where(price => price.what == what and price.bank is none)
+  var cycles = 0
+  if (own else general) is some(price) {
+    size = @banks[bank].size()
+    for _ in 0..size by (price.per else size) { cycles += price.cycles }
+  }
+
+  Charge { bank, cycles, is_trapping }
+}
+
+pub data Stint { core: Int, moved: Bool, used: List<Int> = [], charges: List<Charge> = [] }
+
+pub fn Stint.wait(self) -> Int { @charges.sum(charge => charge.cycles) }
 
 pub data ModelBank {
   size: Int,
@@ -160,10 +212,20 @@ pub data ModelBank {
   cost: Cost = Cost {},
 }
 
-pub data ModelTask { ticks: Deque<Step>, banks: List<ModelBank>, stints: List<Stint> = [] }
+pub data ModelTask {
+  ticks: Deque<Step>,
+  banks: List<ModelBank>,
+  stints: List<Stint> = [],
+  saves_on_moving: List<Charge> = [],  // for its next stint
+}
 
 // The task at the front of the queue is the one that runs.
-pub data ModelCore { queue: List<Int> = [], is_switched_in: Bool = false, ticks_used: Int = 0 }
+pub data ModelCore {
+  queue: List<Int> = [],
+  is_switched_in: Bool = false,
+  ticks_used: Int = 0,
+  saves_on_stopping: List<Charge> = [],  // for the stint that takes over
+}
 
 pub data Model {
   plan: Plan,
@@ -239,12 +301,18 @@ fn Model.is_early(self, task: Int, happened: fn(Stint) -> Bool) -> Bool {
 }
 
 fn Model.switch_in(edit self, core: Int, task: Int) {
+  var charges = replace(edit @tasks[task].saves_on_moving, [])
+    + replace(edit @cores[core].saves_on_stopping, [])
   for bank in 0..@plan.banks.size {
-    if @is_early(task, stint => stint.used.has(bank)) { @bring(core, task, bank) }
+    if @is_early(task, stint => stint.used.has(bank)) {
+      for what in @bring(core, task, bank) {
+        charges.push(@plan.charge(what, bank, is_trapping: false))
+      }
+    }
   }
 
   moved = @tasks[task].stints.last() is some(last) and last.core != core
-  @tasks[task].stints.push(Stint { core, moved })
+  @tasks[task].stints.push(Stint { core, moved, charges })
   @cores[core].is_switched_in = true
 }
 
@@ -253,44 +321,67 @@ fn Model.requeue(edit self, from: Int, to: Int) {
   @cores[from] = ModelCore { queue: @cores[from].queue[1..] }
   if to == from { @cores[to].queue.push(task) } else { @movers.push((task, to)) }
   if @is_early(task, stint => stint.moved) {
-    for edit state in @tasks[task].banks {
-      if state.core == from { state.save(for_core: from) }
+    for bank in 0..@plan.banks.size {
+      if @tasks[task].banks[bank].core != from { continue }
+      for what in @tasks[task].banks[bank].save(for_core: from) {
+        edit owed = if to == from {
+          @cores[from].saves_on_stopping
+        } else {
+          @tasks[task].saves_on_moving
+        }
+
+        owed.push(@plan.charge(what, bank, is_trapping: false))
+      }
     }
   }
 }
 
 fn Model.use_bank(edit self, core: Int, task: Int, bank: Int) {
-  edit user = @tasks[task]
-  user.stints[user.stints.size - 1].used.push(bank)
-  if user.banks[bank].core != core { user.banks[bank].cost.traps += 1 }
-  @bring(core, task, bank)
+  var done = List<Text>()
+  if @tasks[task].banks[bank].core != core {
+    @tasks[task].banks[bank].cost.traps += 1
+    done.push("trap")
+  }
+
+  done += @bring(core, task, bank)
+  edit stints = @tasks[task].stints
+  edit stint = stints[stints.size - 1]
+  stint.used.push(bank)
+  for what in done {
+    stint.charges.push(@plan.charge(what, bank, is_trapping: true))
+  }
 }
 
-fn Model.bring(edit self, core: Int, task: Int, bank: Int) {
-  if @tasks[task].banks[bank].core == core { return }
+// This and `save` return what they did, in the words of a price line.
+fn Model.bring(edit self, core: Int, task: Int, bank: Int) -> List<Text> {
+  if @tasks[task].banks[bank].core == core { return [] }
+  var done = List<Text>()
   for edit other in @tasks {
     if other.banks[bank].core == core {
-      other.banks[bank].save(for_core: core)
+      done += other.banks[bank].save(for_core: core)
       other.banks[bank].core = none
     }
   }
 
   edit state = @tasks[task].banks[bank]
-  state.save(for_core: core)
+  done += state.save(for_core: core)
   state.core = core
   if state.cost.memory > 0 {
     state.cost.bytes_restored += state.size
+    done + ["restore"]
   } else {
     state.cost.bytes_zeroed += state.size
+    done + ["zero"]
   }
 }
 
-fn ModelBank.save(edit self, for_core: Int) {
-  if not @changed { return }
+fn ModelBank.save(edit self, for_core: Int) -> List<Text> {
+  if not @changed { return [] }
   if @core != for_core { @cost.fetches += 1 }
   @changed = false
   @cost.bytes_saved += @size
   @cost.memory = @size
+  if @core != for_core { ["fetch", "save"] } else { ["save"] }
 }
 
 // The report for these policies, with one space between columns.

@@ -6,6 +6,7 @@
 import ./agenda { Agenda, Event }
 import ./checker { Checker, carried_out_write }
 import ./kernel { Kernel }
+import ./ledger { Ledger }
 import ./machine { Core, Machine, Task }
 import ./policy { Policy }
 import ./workload { Instruction, Workload }
@@ -116,6 +117,7 @@ fn Scheduler.new(workload: Workload, policy: Policy) -> Scheduler {
       Machine.new(bank_sizes, workload.cores, workload.tasks.size),
       policy,
       workload.habit,
+      Ledger.new(workload),
     ),
     checker: Checker.new(workload),
     cores: List.filled(workload.cores, CoreState {}),
@@ -192,7 +194,7 @@ fn Scheduler.begin_turn(edit self, core: Core, quantum: Int) {
   state.ticks_left = quantum
   next = state.waiting.pop_front() else return
   if state.running is some(previous) {
-    @kernel.switch_out(core, previous)
+    @kernel.switch_out(core, previous, waiter: next)
     state.waiting.push_back(previous)
   }
 
@@ -287,7 +289,7 @@ fn Scheduler.migrate(edit self, now: Event, destination: Core) {
   claim @kernel.machine.only_moved_state(old @kernel.machine)
 
   task = @cores[now.core].running.take() else panic("a task keeps its core until it's handed over")
-  @kernel.switch_out(now.core, task)
+  @kernel.switch_out(now.core, task, waiter: task)
   @moves += 1
   @enqueue(task, Event { tick: now.tick, core: destination })
 }

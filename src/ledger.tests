@@ -74,11 +74,11 @@ test "every bank's cycles and every task's waits agree with the model" (seed: u3
       expect ledger.waits_of(task) == Waits {
         spent: spent_on(stints.flat_map(stint => stint.charges)),
         worst: stints.map(stint => stint.wait()).max() else 0,
-        late: stints.count(stint => plan.tasks[task].limit is some(limit) and stint.wait() > limit),
+        late: stints.count(stint => stint.is_late()),
       }
     }
 
-    charges = model.tasks.flat_map(task => task.stints.flat_map(stint => stint.charges))
+    charges = model.stints().flat_map(stint => stint.charges)
     for bank, spent in ledger.banks {
       expect spent == spent_on(charges.filter(charge => charge.bank == bank))
     }

@@ -1,6 +1,6 @@
 // These tests run the real main on a simulated machine.
 import server/scenarios { CommandResult, run_command }
-import ./model { expected_report, random_plan }
+import ./model { expected_report, random_plan, random_priced_plan }
 
 // Ann writes vec, Bo takes it over, and Ann changes it again and moves with it still on core 0.
 const sample = """
@@ -65,7 +65,7 @@ test "the whole report, as worked out by hand" with scenarios {
 }
 
 test "the printed report agrees with the model" (seed: u32, chosen: [Bool; 3]) with scenarios {
-  plan = random_plan(seed)
+  plan = if each(false, true) { random_priced_plan(seed) } else { random_plan(seed) }
   all: List<Str> = ["eager", "lazy", "adaptive"]
   var named = List<Str>()
   for index, name in all {
@@ -78,6 +78,15 @@ test "the printed report agrees with the model" (seed: u32, chosen: [Bool; 3]) w
     expect output.exit_code == 0 and output.stderr == ""
     expect output.stdout.split('\n').map(line => line.words().list().join(" ")).join("\n")
       == expected_report(plan, if named.is_empty() { all } else { named })
+  })
+}
+
+test "prices and limits only add to the end of the report" (seed: u32) with scenarios {
+  with_tool(() => {
+    plain = run_command("", input: random_plan(seed).source())
+    priced = run_command("", input: random_priced_plan(seed).source())
+    expect plain.exit_code == 0 and priced.exit_code == 0
+    expect priced.stdout.cut_text("\npolicy    cycles/switch").0 == plain.stdout
   })
 }
 

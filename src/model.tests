@@ -200,9 +200,16 @@ fn Plan.charge(self, what: Str, bank: Int, is_trapping: Bool) -> Charge {
   Charge { bank, cycles, is_trapping }
 }
 
-pub data Stint { core: Int, moved: Bool, used: List<Int> = [], charges: List<Charge> = [] }
+pub data Stint {
+  core: Int,
+  moved: Bool,
+  limit: Int?,
+  used: List<Int> = [],
+  charges: List<Charge> = [],
+}
 
 pub fn Stint.wait(self) -> Int { @charges.sum(charge => charge.cycles) }
+pub fn Stint.is_late(self) -> Bool { @limit is some(limit) and @wait() > limit }
 
 pub data ModelBank {
   size: Int,
@@ -312,7 +319,7 @@ fn Model.switch_in(edit self, core: Int, task: Int) {
   }
 
   moved = @tasks[task].stints.last() is some(last) and last.core != core
-  @tasks[task].stints.push(Stint { core, moved, charges })
+  @tasks[task].stints.push(Stint { core, moved, limit: @plan.tasks[task].limit, charges })
   @cores[core].is_switched_in = true
 }
 
@@ -423,12 +430,57 @@ pub fn expected_report(plan: Plan, policies: [Str]) -> Text {
     }
   }
 
+  if plan.prices.is_empty() { text } else { text + priced_tables(plan, models, switches) }
+}
+
+fn priced_tables(plan: Plan, models: [Model], switches: Int) -> Text {
+  var text = "\npolicy cycles/switch cycles switching trapping worst late\n"
+  for model in models {
+    stints = model.stints()
+    average = quotient(stints.sum(stint => stint.wait()), switches)
+    text.add("{model.policy} {average} {wait_sums(stints)}\n")
+  }
+
+  text.add("\nbank policy cycles switching trapping\n")
+  for bank in 0..plan.banks.size {
+    for model in models {
+      charges =
+        model.stints().flat_map(stint => stint.charges.filter(charge => charge.bank == bank))
+      text.add("b{bank} {model.policy} {cycle_sums(charges)}\n")
+    }
+  }
+
+  text.add("\ntask policy cycles switching trapping worst late\n")
+  for task in 0..plan.tasks.size {
+    for model in models {
+      text.add("t{task} {model.policy} {wait_sums(model.tasks[task].stints)}\n")
+    }
+  }
+
   text
 }
 
+pub fn Model.stints(self) -> List<Stint> { @tasks.flat_map(task => task.stints) }
+
+fn cycle_sums(charges: [Charge]) -> Text {
+  figures = [
+    charges.sum(charge => charge.cycles),
+    charges.filter(charge => not charge.is_trapping).sum(charge => charge.cycles),
+    charges.filter(charge => charge.is_trapping).sum(charge => charge.cycles),
+  ]
+
+  figures.map(figure => figure.with_commas()).join(" ")
+}
+
+fn wait_sums(stints: [Stint]) -> Text {
+  worst = stints.map(stint => stint.wait()).max() else panic("every task has a stint")
+  late = stints.count(stint => stint.is_late())
+  "{cycle_sums(stints.flat_map(stint => stint.charges))} {worst.with_commas()} {late.with_commas()}"
+}
+
 // Rounds by the second decimal place, as one would by hand.
-fn quotient(bytes: Int, switches: Int) -> Text {
-  hundredths = bytes * 100 / switches
+fn quotient(amount: Int, switches: Int) -> Text {
+  hundredths = amount * 100 / switches
   digits = (hundredths / 10 + Int(hundredths % 10 >= 5)).zero_pad(2)
   "{digits[..digits.size - 1]}.{digits[digits.size - 1..]}"
 }

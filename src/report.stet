@@ -2,6 +2,8 @@
 import unicode { Align }
 import ./cost { Cost }
 import ./kernel { Kernel }
+import ./ledger { Spent, Waits }
+import ./machine { Bank, Task }
 import ./scheduler { FinishedRun }
 import ./workload { Workload }
 
@@ -21,15 +23,40 @@ fn cost_cells(cost: Cost) -> List<Text> {
   ].map(number => number.with_commas())
 }
 
+const spent_headings: List<Text> = ["cycles", "switching", "trapping"]
+
+fn spent_cells(spent: Spent) -> List<Text> {
+  [spent.cycles(), spent.switching, spent.trapping].map(cycles => cycles.text().with_commas())
+}
+
+const wait_headings: List<Text> = spent_headings + ["worst", "late"]
+
+fn wait_cells(waits: Waits) -> List<Text> {
+  spent_cells(waits.spent) + [waits.worst.text().with_commas(), waits.late.with_commas()]
+}
+
+fn bank_costs(kernel: Kernel, bank: Bank) -> List<Text> { cost_cells(Cost.of_bank(kernel, bank)) }
+fn task_costs(kernel: Kernel, task: Task) -> List<Text> { cost_cells(Cost.of_task(kernel, task)) }
+fn bank_cycles(kernel: Kernel, bank: Bank) -> List<Text> { spent_cells(kernel.ledger.banks[bank]) }
+fn task_waits(kernel: Kernel, task: Task) -> List<Text> { wait_cells(kernel.ledger.waits_of(task)) }
+
 pub fn format(workload: Workload, runs: [FinishedRun]) -> Text {
   require not runs.is_empty()
 
-  sections = [
+  banks = workload.banks.map(bank => bank.name)
+  tasks = workload.tasks.map(task => task.name)
+  var sections: List<Text> = [
     introduction(workload, runs[0]),
     totals(runs),
-    breakdown("bank", workload.banks.map(bank => bank.name), runs, Cost.of_bank),
-    breakdown("task", workload.tasks.map(task => task.name), runs, Cost.of_task),
+    breakdown("bank", banks, cost_headings, runs, bank_costs),
+    breakdown("task", tasks, cost_headings, runs, task_costs),
   ]
+
+  if not workload.prices.is_empty() {
+    sections.push(cycle_totals(runs))
+    sections.push(breakdown("bank", banks, spent_headings, runs, bank_cycles))
+    sections.push(breakdown("task", tasks, wait_headings, runs, task_waits))
+  }
 
   sections.join("\n")
 }
@@ -52,33 +79,50 @@ fn totals(runs: [FinishedRun]) -> Text {
   var rows: List<List<Text>> = [["policy", "moved/switch"] + cost_headings]
   for run in runs {
     cost = Cost.of_run(run.kernel)
-    tenths = tenths_per_switch(cost.bytes_moved(), run.switches)
-    rows.push([run.kernel.policy.name, "{tenths / 10}.{tenths % 10}"] + cost_cells(cost))
+    average = per_switch(cost.bytes_moved(), run.switches)
+    rows.push([run.kernel.policy.name, average] + cost_cells(cost))
   }
 
   format_table(rows, label_columns: 1)
 }
 
+fn cycle_totals(runs: [FinishedRun]) -> Text {
+  var rows: List<List<Text>> = [["policy", "cycles/switch"] + wait_headings]
+  for run in runs {
+    waits = run.kernel.ledger.total()
+    average = per_switch(waits.spent.cycles(), run.switches)
+    rows.push([run.kernel.policy.name, average] + wait_cells(waits))
+  }
+
+  format_table(rows, label_columns: 1)
+}
+
+fn per_switch(amount: i128, switches: Int) -> Text {
+  tenths = tenths_per_switch(amount, switches)
+  "{tenths / 10}.{tenths % 10}"
+}
+
 // A float won't do here, since it holds some ties, such as 0.15, as slightly less than they are.
-fn tenths_per_switch(bytes: Int, switches: Int) -> Int {
-  require bytes >= 0, switches >= 1
+fn tenths_per_switch(amount: i128, switches: Int) -> i128 {
+  require amount >= 0, switches >= 1
 
   // It's the nearest number of tenths, and a tie goes up.
-  claim (2 * result - 1) * switches <= 20 * bytes < (2 * result + 1) * switches
+  claim (2 * result - 1) * switches <= 20 * amount < (2 * result + 1) * switches
 
-  (20 * bytes + switches) / (2 * switches)
+  (20 * amount + switches) / (2 * switches)
 }
 
 fn breakdown(
   heading: Str,
   names: [Text],
+  headings: List<Text>,
   runs: [FinishedRun],
-  cost_of: fn(Kernel, Size) -> Cost,
+  cells_of: fn(Kernel, Size) -> List<Text>,
 ) -> Text {
-  var rows: List<List<Text>> = [[heading, "policy"] + cost_headings]
+  var rows: List<List<Text>> = [[heading, "policy"] + headings]
   for index, name in names {
     for run in runs {
-      rows.push([name, run.kernel.policy.name] + cost_cells(cost_of(run.kernel, index)))
+      rows.push([name, run.kernel.policy.name] + cells_of(run.kernel, index))
     }
   }
 

@@ -18,3 +18,5 @@ test "3 bytes in 20 switches are printed as 0.2 each" {
   expect run.switches == 20
   expect totals([run]).lines()[1].words().list()[..3] == ["lazy", "0.2", "3"]
 }
+
+expect per_switch(100_000_000_000_000_000_001, 4) == "25000000000000000000.3"

@@ -457,7 +457,23 @@ fn priced_tables(plan: Plan, models: [Model], switches: Int) -> Text {
     }
   }
 
-  text
+  text + "\nBest policy: {best_of(models)}.\n"
+}
+
+fn best_of(models: [Model]) -> Text {
+  var names = "none within the limits", fewest: Int? = none
+  for model in models {
+    if model.stints().any(stint => stint.is_late()) { continue }
+    cycles = model.stints().sum(stint => stint.wait())
+    if fewest == cycles {
+      names.add(", {model.policy}")
+    } else if fewest is none or (fewest is some(least) and cycles < least) {
+      names = model.policy
+      fewest = cycles
+    }
+  }
+
+  names
 }
 
 pub fn Model.stints(self) -> List<Stint> { @tasks.flat_map(task => task.stints) }

@@ -5,6 +5,7 @@ import ./kernel { Kernel }
 import ./ledger { Spent, Waits }
 import ./machine { Bank, Task }
 import ./scheduler { FinishedRun }
+import ./verdict { best_policies }
 import ./workload { Workload }
 
 const cost_headings: List<Text> = [
@@ -56,6 +57,7 @@ pub fn format(workload: Workload, runs: [FinishedRun]) -> Text {
     sections.push(cycle_totals(runs))
     sections.push(breakdown("bank", banks, spent_headings, runs, bank_cycles))
     sections.push(breakdown("task", tasks, wait_headings, runs, task_waits))
+    sections.push(verdict_line(runs))
   }
 
   sections.join("\n")
@@ -95,6 +97,11 @@ fn cycle_totals(runs: [FinishedRun]) -> Text {
   }
 
   format_table(rows, label_columns: 1)
+}
+
+fn verdict_line(runs: [FinishedRun]) -> Text {
+  names = best_policies(runs).map(policy => policy.name)
+  "Best policy: {if names.is_empty() { "none within the limits" } else { names.join(", ") }}.\n"
 }
 
 fn per_switch(amount: i128, switches: Int) -> Text {

@@ -19,6 +19,7 @@ pub data Waits { spent: Spent = Spent {}, worst: i128 = 0, late: Int = 0 }
 type Account { limit: Cycles?, wait: i128 = 0, waits: Waits = Waits {} }
 
 pub type Ledger {
+  is_priced: Bool,
   pub readonly rates: List<Rates>,  // by bank
   pub readonly banks: List<Spent>,
   accounts: List<Account>,  // by task
@@ -26,6 +27,7 @@ pub type Ledger {
 
 pub fn Ledger.new(workload: Workload) -> Ledger {
   Ledger {
+    is_priced: not workload.prices.is_empty(),
     rates: List.filled_by(workload.banks.size, bank => Rates {
       save: rate(workload, :save, bank),
       restore: rate(workload, :restore, bank),
@@ -46,7 +48,10 @@ fn rate(workload: Workload, operation: Operation, bank: Bank) -> i128 {
 }
 
 // Books the effort to the bank and to the waiting task. If it's for a trap, so is the trap's price.
-pub fn Ledger.charge(edit self, waiter: Task, bank: Bank, cause: Cause, effort: Effort) {
+pub inline fn Ledger.charge(edit self, waiter: Task, bank: Bank, cause: Cause, effort: Effort) {
+  // With small banks, adding up zeros would make a run that has no prices a third slower.
+  if not @is_priced { return }
+
   rates = @rates[bank]
   cycles = rates.save * effort.saves
     + rates.restore * effort.restores

@@ -1,7 +1,8 @@
 # regbench
 Shows what task switches will cost on a processor with large register banks. You describe the banks
 and script some tasks. regbench runs them on a multicore kernel under three policies, checks every
-read, and reports the bytes moved, traps taken and memory used: in all, by bank and by task.
+read, and reports the bytes moved, traps taken and memory used: in all, by bank and by task. If you
+give it prices, it also reports the cycles, and names the best policy.
 
     stet build
     tmp/main examples/media.bench
@@ -64,6 +65,46 @@ loading take none, so every policy gets the same schedule. NOTES.md has the fine
 A run of 1,024 tasks on 64 cores, with 7 million switches, takes about 4 seconds. The time grows
 with the instructions that are run and the switches, and not with the length of a `work` that nobody
 waits for. Every bank is kept for every core, even an idle one, and no size limit is set.
+
+## Prices and limits
+These lines go outside tasks. examples/media.prices has them for the workload at the top.
+
+    price save 2 per 64       # cycles for every 64 bytes of the bank, and a part counts as a whole
+    price restore 3 per 64
+    price zero 1 per 256
+    price trap 400            # on top of the saving, restoring or zeroing that it causes
+    price fetch 2500          # likewise
+    price trap 900 for tile   # any price can be replaced for one bank that's declared above
+    limit equalizer 500       # the longest wait for one stint of a task that's declared above
+
+Cycles run from 0 to 1,000,000,000, and what has no price is free. A limit needs at least one price.
+With any price, the report goes on to give the cycles in all, by bank and by task, and a verdict.
+
+    cat examples/media.bench examples/media.prices | tmp/main
+
+    policy    cycles/switch     cycles  switching   trapping  worst  late
+    eager             220.7    866,350    866,350          0    449     0
+    lazy              453.8  1,781,629          0  1,781,629  3,124   999
+    adaptive           83.1    326,321    319,520      6,801  3,060     1
+    ...
+    Best policy: eager.
+
+The best policy has the fewest cycles among those that were run and had no late stint. Adaptive is
+the cheapest here, but it once holds the equalizer up for 560 cycles. Ties are all named, and if
+every policy had a late stint, the verdict is `none within the limits`. The exit code is still 0.
+
+| Column | Counts |
+|-|-|
+| cycles/switch | `cycles` divided by the number of switches, and rounded as `moved/switch` is. |
+| cycles | Switching plus trapping. For one stint, that's its *wait*. |
+| switching | Cycles for the loads when a stint begins, with the saves and fetches that they cause, and for the saves when one ends. |
+| trapping | Cycles for traps, and all that they cause. |
+| worst | The longest wait of any one stint. |
+| late | Stints that waited longer than their task's limit. |
+
+Cycles go to the task that waits. So the saves when a stint ends go to the stint that takes over the
+core, or to the task's own next stint if it's moving. A trap or a fetch belongs to the bank that it
+was for. Cycles take no ticks, so prices and limits change nothing else in the report.
 
 ## What's proved, and what's tested
 The proofs cover every policy and workload. They begin with the parsed workload, and end with the

@@ -144,6 +144,19 @@ test "the example workload shows each policy's trade" with scenarios {
   })
 }
 
+const media_prices: [u8] = embed "../examples/media.prices"
+
+test "the example prices make the cheapest policy late" with scenarios {
+  with_tool(() => {
+    output = run_command("", input: media.utf8_lossy() + media_prices.utf8_lossy()).stdout
+    expect output.ends_with("\nBest policy: eager.\n") and output.contains("""
+      eager             220.7    866,350    866,350          0    449     0
+      lazy              453.8  1,781,629          0  1,781,629  3,124   999
+      adaptive           83.1    326,321    319,520      6,801  3,060     1
+      """)
+  })
+}
+
 fn expect_report(arguments: Str, input: Str, expected: Str) {
   with_tool(() => {
     expect run_command(arguments, input: input) == CommandResult { stdout: expected }

@@ -27,3 +27,23 @@ awk 'BEGIN {
 }' > deep
 "$PROGRAM" deep > out
 grep -qF 'Checked 1 read ' out
+
+# Eager zeroes a bank of 65,536 bytes in each of 300,002 stints, which is more than 2^64 cycles.
+cat > dear <<'END'
+bank tile 64 x 8192
+price zero 1000000000 per 1
+task a
+  repeat 150000
+    yield
+  end
+end
+task b
+  repeat 150000
+    yield
+  end
+end
+limit b 1000000000
+END
+"$PROGRAM" dear > out
+tr -s ' ' < out | grep -qxF 'eager 65536000000000.0 19,660,931,072,000,000,000 19,660,931,072,000,000,000 0 65,536,000,000,000 150,001'
+grep -qxF 'Best policy: lazy, adaptive.' out

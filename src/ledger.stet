@@ -8,7 +8,8 @@ import ./workload { Cycles, Operation, Workload }
 pub type Cause = switching | trapping
 
 // What each operation on one bank costs.
-pub data Rates { save: i128, restore: i128, zero: i128, trap: i128, fetch: i128 }
+pub data Rates { save: Rate, restore: Rate, zero: Rate, trap: Rate, fetch: Rate }
+pub type Rate = i128 where it >= 0
 
 pub data Spent { switching: i128 = 0, trapping: i128 = 0 }
 
@@ -16,13 +17,38 @@ pub data Spent { switching: i128 = 0, trapping: i128 = 0 }
 pub data Waits { spent: Spent = Spent {}, worst: i128 = 0, late: Int = 0 }
 
 // `wait` is that of the task's current stint so far, or of its next if it has stopped.
-type Account { limit: Cycles?, wait: i128 = 0, waits: Waits = Waits {} }
+type Account {
+  limit: Cycles?,
+  wait: i128 = 0,
+  waits: Waits = Waits {},
+  earlier: ProofOnly<List<i128>> = proof_only([]),  // the wait of each stint that has ended
+}
+  claim @waits.spent.switching + @waits.spent.trapping == @earlier.sum() + @wait
+  claim @wait <= @waits.worst and every wait in @earlier { wait <= @waits.worst }
+  claim @wait == @waits.worst or any wait in @earlier { wait == @waits.worst }
+  claim @waits.late == @earlier.count(wait => is_late(wait, @limit)) + Int(is_late(@wait, @limit))
+  claim @wait >= 0 and (@waits.late > 0) == is_late(@waits.worst, @limit)
+
+spec fn is_late(wait: Int, limit: Cycles?) -> Bool { limit is some(most) and wait > most }
 
 pub type Ledger {
   is_priced: Bool,
   pub readonly rates: List<Rates>,  // by bank
   pub readonly banks: List<Spent>,
   accounts: List<Account>,  // by task
+}
+  // Every cycle is booked to one bank and to one task.
+  claim @banks.sum(spent => spent.switching) == @accounts.sum(task => task.waits.spent.switching)
+  claim @banks.sum(spent => spent.trapping) == @accounts.sum(task => task.waits.spent.trapping)
+
+pub spec fn Ledger.cycles(self) -> Int { @banks.sum(spent => spent.switching + spent.trapping) }
+
+// No stint of any task has waited longer than that task's limit.
+pub spec fn Ledger.kept_every_limit(self) -> Bool {
+  every account in @accounts {
+    not is_late(account.wait, account.limit)
+      and every wait in account.earlier { not is_late(wait, account.limit) }
+  }
 }
 
 pub fn Ledger.new(workload: Workload) -> Ledger {
@@ -40,7 +66,7 @@ pub fn Ledger.new(workload: Workload) -> Ledger {
   }
 }
 
-fn rate(workload: Workload, operation: Operation, bank: Bank) -> i128 {
+fn rate(workload: Workload, operation: Operation, bank: Bank) -> Rate {
   price =
     workload.prices.get((operation, bank)) else workload.prices.get((operation, none)) else return 0
   per = price.per else return price.cycles
@@ -64,11 +90,23 @@ pub inline fn Ledger.charge(edit self, waiter: Task, bank: Bank, cause: Cause, e
 }
 
 // Whatever the task waits for after this belongs to its next stint.
-pub fn Ledger.end_stint(edit self, task: Task) { @accounts[task].wait = 0 }
+pub fn Ledger.end_stint(edit self, task: Task) {
+  edit account = @accounts[task]
+  account.earlier = proof_only(account.earlier + [account.wait])
+  account.wait = 0
+}
 
 pub fn Ledger.waits_of(self, task: Task) -> Waits { @accounts[task].waits }
 
 pub fn Ledger.total(self) -> Waits {
+  claim result.spent.switching == @accounts.sum(task => task.waits.spent.switching)
+  claim result.spent.trapping == @accounts.sum(task => task.waits.spent.trapping)
+  claim result.spent.switching + result.spent.trapping == @cycles()
+  claim result.late == @accounts.sum(task => task.waits.late)
+  claim result.late >= 0 and (result.late == 0) == @kept_every_limit()
+  claim every task in @accounts { task.waits.worst <= result.worst }
+  claim result.worst == 0 or any task in @accounts { task.waits.worst == result.worst }
+
   var total = Waits {}
   for account in @accounts {
     total.spent.switching += account.waits.spent.switching
@@ -82,6 +120,8 @@ pub fn Ledger.total(self) -> Waits {
 
 // A stint is counted as late at the moment that its wait passes the limit.
 fn Account.add(edit self, cause: Cause, cycles: i128) {
+  proved require cycles >= 0
+
   if @limit is some(limit) and @wait <= limit < @wait + cycles { @waits.late += 1 }
   @wait += cycles
   @waits.worst = max(@waits.worst, @wait)

@@ -20,7 +20,7 @@ pub data Loads {
 }
 
 // What one `save` or `load` took, whichever tasks' values it moved. It's all for the same bank.
-pub data Effort { saves: Int = 0, restores: Int = 0, clears: Int = 0, fetches: Int = 0 }
+pub data Effort { saves: Size = 0, restores: Size = 0, clears: Size = 0, fetches: Size = 0 }
 
 // Where one task's bank is. It's on at most one core, and is dirty if it has changed there since it
 // was last saved.

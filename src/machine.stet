@@ -180,6 +180,34 @@ pub spec fn Machine.counted_every_fetch(self, before: Machine, core: Core) -> Bo
   }
 }
 
+// How often this bank has been saved, restored, cleared or fetched, for all the tasks together.
+pub spec fn Machine.all_saves(self, bank: Bank) -> Int {
+  range_list(0, @task_count()).sum(task => @areas[task].save_count(bank))
+}
+
+pub spec fn Machine.all_restores(self, bank: Bank) -> Int {
+  range_list(0, @task_count()).sum(task => @placements[task][bank].loads.restores)
+}
+
+pub spec fn Machine.all_clears(self, bank: Bank) -> Int {
+  range_list(0, @task_count()).sum(task => @placements[task][bank].loads.clears)
+}
+
+pub spec fn Machine.all_fetches(self, bank: Bank) -> Int {
+  range_list(0, @task_count()).sum(task => @placements[task][bank].loads.fetches)
+}
+
+// This bank's counts have grown by the effort, and no other's have changed.
+pub spec fn Machine.took(self, before: Machine, bank: Bank, effort: Effort) -> Bool {
+  @has_shape_of(before) and every b in 0..@bank_sizes.size {
+    added = if b == bank { effort } else { Effort {} }
+    @all_saves(b) == before.all_saves(b) + added.saves
+      and @all_restores(b) == before.all_restores(b) + added.restores
+      and @all_clears(b) == before.all_clears(b) + added.clears
+      and @all_fetches(b) == before.all_fetches(b) + added.fetches
+  }
+}
+
 // The bank hasn't been moved, saved or loaded, and hasn't turned dirty or clean.
 pub spec fn Machine.left_alone(self, before: Machine, task: Task, bank: Bank) -> Bool {
   @placements[task][bank] == before.placements[task][bank]
@@ -190,6 +218,46 @@ pub spec fn Machine.left_all_but(self, before: Machine, task: Task, bank: Bank) 
   every t in 0..@task_count() {
     every b in 0..@bank_sizes.size { (t == task and b == bank) or @left_alone(before, t, b) }
   }
+}
+
+// If only one task's bank has changed, that bank's totals have changed by as much as its counts.
+proof fn totals_follow(now: Machine, before: Machine, task: Task, bank: Bank) {
+  require now.has_shape_of(before) and task < now.task_count() and bank < now.bank_sizes.size
+  require now.left_all_but(before, task, bank)
+
+  spec is_now = now.placements[task][bank].loads
+  spec was = before.placements[task][bank].loads
+  claim now.all_saves(bank) - before.all_saves(bank)
+    == now.saves(task, bank) - before.saves(task, bank)
+  claim now.all_restores(bank) - before.all_restores(bank) == is_now.restores - was.restores
+  claim now.all_clears(bank) - before.all_clears(bank) == is_now.clears - was.clears
+  claim now.all_fetches(bank) - before.all_fetches(bank) == is_now.fetches - was.fetches
+
+  tasks = range_list(0, now.task_count())
+  sum_differs_at(
+    tasks,
+    task,
+    t => now.areas[t].save_count(bank),
+    t => before.areas[t].save_count(bank),
+  )
+  sum_differs_at(
+    tasks,
+    task,
+    t => now.placements[t][bank].loads.restores,
+    t => before.placements[t][bank].loads.restores,
+  )
+  sum_differs_at(
+    tasks,
+    task,
+    t => now.placements[t][bank].loads.clears,
+    t => before.placements[t][bank].loads.clears,
+  )
+  sum_differs_at(
+    tasks,
+    task,
+    t => now.placements[t][bank].loads.fetches,
+    t => before.placements[t][bank].loads.fetches,
+  )
 }
 
 // Every value and count is 0, and no bank is on a core.
@@ -247,6 +315,7 @@ pub fn Machine.read(self, core: Core, bank: Bank) -> [u8] { @registers[core][ban
 pub fn Machine.save(edit self, task: Task, bank: Bank) -> Effort {
   proved require task < @task_count() and bank < @bank_sizes.size
   claim @only_moved_state(old self)
+  claim @took(old self, bank, result)
   claim not @is_dirty(task, bank) and @registers == old @registers
   claim @left_all_but(old self, task, bank)
     and @core_of(task, bank) == (old self).core_of(task, bank)
@@ -255,6 +324,7 @@ pub fn Machine.save(edit self, task: Task, bank: Bank) -> Effort {
   if placement.is_dirty and placement.core is some(core) {
     @areas[task].store(bank, @registers[core][bank].bytes)
     placement.is_dirty = false
+    proof totals_follow(self, old self, task, bank)
     return Effort { saves: 1 }
   }
 
@@ -266,6 +336,7 @@ fn Machine.evict(edit self, task: Task, bank: Bank) -> Effort {
   proved require task < @task_count() and bank < @bank_sizes.size
   claim @only_moved_state(old self)
   claim @left_all_but(old self, task, bank) and @core_of(task, bank) is none
+  claim @took(old self, bank, result)
   claim @loads(task, bank) == (old self).loads(task, bank)
   claim every core, row in old @registers {
     @registers[core][bank].owner == if row[bank].owner == task { none } else { row[bank].owner }
@@ -280,6 +351,7 @@ fn Machine.evict(edit self, task: Task, bank: Bank) -> Effort {
 pub fn Machine.load(edit self, core: Core, task: Task, bank: Bank) -> Effort {
   proved require @has(core, task, bank)
   claim @only_moved_state(old self) and @is_loaded(core, task, bank)
+  claim @took(old self, bank, result)
   claim @counted_every_fetch(old self, core)
   claim SaveArea.restore.calls.size == Int((old self).core_of(task, bank) != core)
 
@@ -311,6 +383,7 @@ fn Machine.restore(edit self, core: Core, task: Task, bank: Bank, is_fetch: Bool
   proved require @has(core, task, bank)
   proved require @registers[core][bank].owner is none and @placements[task][bank].core is none
   claim @only_moved_state(old self) and @is_loaded(core, task, bank)
+  claim @took(old self, bank, result)
   claim @left_all_but(old self, task, bank)
 
   edit held = @registers[core][bank]
@@ -320,6 +393,7 @@ fn Machine.restore(edit self, core: Core, task: Task, bank: Bank, is_fetch: Bool
   placement.core = core
   if was_saved { placement.loads.restores += 1 } else { placement.loads.clears += 1 }
   if is_fetch { placement.loads.fetches += 1 }
+  proof totals_follow(self, old self, task, bank)
   Effort { restores: Int(was_saved), clears: Int(not was_saved), fetches: Int(is_fetch) }
 }
 
@@ -327,6 +401,7 @@ pub fn Machine.write(edit self, core: Core, task: Task, bank: Bank, start: Size,
   proved require @has(core, task, bank) and @is_loaded(core, task, bank)
   require start + bytes.size <= @bank_sizes[bank]
   claim @has_shape_of(old self) and @has_written(old self, task, bank, start, bytes)
+  claim @took(old self, bank, Effort {})
 
   // Nothing is saved, and a bank only turns dirty if one of its bytes changes.
   claim every t in 0..@task_count() {
@@ -351,6 +426,7 @@ pub fn Machine.write(edit self, core: Core, task: Task, bank: Bank, start: Size,
 pub fn Machine.discard(edit self, task: Task, bank: Bank) {
   proved require task < @task_count() and bank < @bank_sizes.size
   claim @only_discarded(old self, task) and @left_all_but(old self, task, bank)
+  claim @took(old self, bank, Effort {})
   claim @core_of(task, bank) is none and not @is_dirty(task, bank)
 
   edit placement = @placements[task][bank]

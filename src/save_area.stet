@@ -27,6 +27,7 @@ spec fn are_apart(a: Slot, b: Slot) -> Bool {
 
 pub spec fn SaveArea.bank_count(self) -> Int { @slots.size }
 pub spec fn SaveArea.bank_size(self, bank: Int) -> Int { @slots[bank].size }
+pub spec fn SaveArea.save_count(self, bank: Int) -> Int { @slots[bank].saves }
 
 // A byte of a bank as it was last saved, or 0 if it never was.
 pub spec fn SaveArea.byte(self, bank: Int, at: Int) -> u8 {

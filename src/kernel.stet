@@ -1,5 +1,5 @@
 // The kernel's task switch and trap handler, which apply a policy to the machine.
-import ./ledger { Ledger }
+import ./ledger { Ledger, Spent }
 import ./machine { Bank, Core, Machine, Task }
 import ./policy { Habit, History, Policy }
 
@@ -38,11 +38,26 @@ pub type Kernel {
     }
   }
 
+  claim is_paid_up(@ledger, @machine, @tasks)
+
+  claim every method { @ledger.has_terms_of(old @ledger) }
   claim every method {
     @policy == old @policy and @machine.counted_every_load(old @machine)
   }
   claim every method except [switch_in, switch_out, exit] { @stages == old @stages }
   claim every method except [touch, read, write] { @took_no_trap(old self) }
+
+// Each bank's cycles are exactly what its saves, restores, zeroings, fetches and traps cost.
+spec fn is_paid_up(ledger: Ledger, machine: Machine, tasks: [TaskRecord]) -> Bool {
+  ledger.rates.size == machine.bank_sizes.size and every bank, rates in ledger.rates {
+    ledger.cycles_of(bank)
+      == rates.save * machine.all_saves(bank)
+        + rates.restore * machine.all_restores(bank)
+        + rates.zero * machine.all_clears(bank)
+        + rates.fetch * machine.all_fetches(bank)
+        + rates.trap * tasks.sum(record => record.banks[bank].traps)
+  }
+}
 
 pub spec fn Kernel.is_at(self, task: Int, stage: Stage) -> Bool {
   0 <= task < @stages.size and @stages[task] == stage
@@ -70,7 +85,9 @@ pub fn Kernel.new(
   habit: Habit,
   take ledger: Ledger,
 ) -> Kernel {
-  proved require machine.is_unused()
+  proved require machine.is_unused() and ledger.rates.size == machine.bank_sizes.size
+  proved require every spent in ledger.banks { spent == Spent {} }
+  claim identical(result.ledger, old ledger)
   claim identical(result.machine, old machine) and result.policy == policy
   claim every stage in result.stages { stage is :stopped }
   claim every task in 0..result.machine.task_count() {
@@ -100,6 +117,7 @@ pub fn Kernel.switch_in(edit self, core: Core, task: Task) {
   record.last_core = core
 
   for bank in 0..@machine.bank_sizes.size {
+    invariant is_paid_up(@ledger, @machine, @tasks) and @ledger.has_terms_of(old @ledger)
     invariant @machine.counted_every_load(old @machine)
     invariant @machine.counted_every_fetch(old @machine, core)
     invariant every t in 0..@machine.task_count() {

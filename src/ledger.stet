@@ -40,6 +40,43 @@ pub type Ledger {
   // Every cycle is booked to one bank and to one task.
   claim @banks.sum(spent => spent.switching) == @accounts.sum(task => task.waits.spent.switching)
   claim @banks.sum(spent => spent.trapping) == @accounts.sum(task => task.waits.spent.trapping)
+  claim @rates.size == @banks.size
+  claim @is_priced or every rates in @rates {
+    rates == Rates { save: 0, restore: 0, zero: 0, trap: 0, fetch: 0 }
+  }
+  claim every method { @has_terms_of(old self) }
+
+pub spec fn Ledger.has_terms_of(self, other: Ledger) -> Bool {
+  @rates == other.rates
+    and @accounts.size == other.accounts.size
+    and every task, account in @accounts { account.limit == other.accounts[task].limit }
+}
+
+// The rates and limits are those that the workload gives.
+pub spec fn Ledger.follows(self, workload: Workload) -> Bool {
+  @rates.size == workload.banks.size
+    and @accounts.size == workload.tasks.size
+    and (every task, script in workload.tasks { @accounts[task].limit == script.limit })
+    and every bank, rates in @rates {
+      rates.save == listed_price(workload, :save, bank)
+        and rates.restore == listed_price(workload, :restore, bank)
+        and rates.zero == listed_price(workload, :zero, bank)
+        and rates.trap == listed_price(workload, :trap, bank)
+        and rates.fetch == listed_price(workload, :fetch, bank)
+    }
+}
+
+spec fn listed_price(workload: Workload, operation: Operation, bank: Bank) -> Int {
+  has_own = workload.prices.has((operation, bank))
+  price = workload.prices.get((operation, if has_own { some(bank) } else { none })) else return 0
+  per = price.per else return price.cycles
+  size = workload.banks[bank].registers * workload.banks[bank].register_bytes
+  price.cycles * (size / per + Int(size % per > 0))
+}
+
+pub spec fn Ledger.cycles_of(self, bank: Int) -> Int {
+  @banks[bank].switching + @banks[bank].trapping
+}
 
 pub spec fn Ledger.cycles(self) -> Int { @banks.sum(spent => spent.switching + spent.trapping) }
 
@@ -52,6 +89,8 @@ pub spec fn Ledger.kept_every_limit(self) -> Bool {
 }
 
 pub fn Ledger.new(workload: Workload) -> Ledger {
+  claim result.follows(workload) and every spent in result.banks { spent == Spent {} }
+
   Ledger {
     is_priced: not workload.prices.is_empty(),
     rates: List.filled_by(workload.banks.size, bank => Rates {
@@ -67,6 +106,9 @@ pub fn Ledger.new(workload: Workload) -> Ledger {
 }
 
 fn rate(workload: Workload, operation: Operation, bank: Bank) -> Rate {
+  require bank < workload.banks.size
+  claim result == listed_price(workload, operation, bank)
+
   price =
     workload.prices.get((operation, bank)) else workload.prices.get((operation, none)) else return 0
   per = price.per else return price.cycles
@@ -75,6 +117,20 @@ fn rate(workload: Workload, operation: Operation, bank: Bank) -> Rate {
 
 // Books the effort to the bank and to the waiting task. If it's for a trap, so is the trap's price.
 pub inline fn Ledger.charge(edit self, waiter: Task, bank: Bank, cause: Cause, effort: Effort) {
+  claim every b, rates in @rates {
+    @cycles_of(b)
+      == (old self).cycles_of(b)
+        + if b != bank {
+          0
+        } else {
+          rates.save * effort.saves
+            + rates.restore * effort.restores
+            + rates.zero * effort.clears
+            + rates.fetch * effort.fetches
+            + rates.trap * Int(cause is :trapping)
+        }
+  }
+
   // With small banks, adding up zeros would make a run that has no prices a third slower.
   if not @is_priced { return }
 

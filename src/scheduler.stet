@@ -30,6 +30,7 @@ type Scheduler {
 }
   claim @checker.agrees_with(@kernel)
   claim every method { succeeds and @kernel.policy == old @kernel.policy }
+  claim every method { succeeds and @kernel.ledger.has_terms_of(old @kernel.ledger) }
   claim every method {
     succeeds
       and @switches == old @switches + Kernel.switch_in.calls.size
@@ -78,11 +79,13 @@ pub spec fn follows(machine: Machine, workload: Workload) -> Bool {
 spec fn Scheduler.is_running(self, workload: Workload) -> Bool {
   @checker.register_bytes == workload.banks.map(bank => bank.register_bytes)
     and follows(@kernel.machine, workload)
+    and @kernel.ledger.follows(workload)
 }
 
 // Would fail at the first read that wasn't what the task last wrote.
 pub fn run(workload: Workload, policy: Policy) -> FinishedRun {
   claim succeeds and result.kernel.policy == policy and follows(result.kernel.machine, workload)
+  claim succeeds and result.kernel.ledger.follows(workload)
 
   // A bank that a task never writes takes no room, even if the task reads it.
   claim succeeds and every task, script in workload.tasks {

@@ -64,7 +64,8 @@ loading take none, so every policy gets the same schedule. NOTES.md has the fine
 
 A run of 1,024 tasks on 64 cores, with 7 million switches, takes about 4 seconds. The time grows
 with the instructions that are run and the switches, and not with the length of a `work` that nobody
-waits for. Every bank is kept for every core, even an idle one, and no size limit is set.
+waits for. Every bank is kept for every core, even an idle one, and no size limit is set. Memory
+doesn't grow with the number of stints.
 
 ## Prices and limits
 These lines go outside tasks. examples/media.prices has them for the workload at the top.
@@ -132,6 +133,15 @@ figures that go into the report. They don't say that a run finishes, or that it 
   by task and in all are their exact sums. The division for `moved/switch` rounds as described.
 - Eager never traps or fetches, and lazy moves nothing at a switch.
 
+**Proved of cycles**
+- Each bank's cycles are exactly what its saves, restores, zeroings, traps and fetches cost at the
+  workload's prices. Its own price replaces the general one, and a part of `per` counts as a whole.
+- The cycles in all, summed by bank and summed by task are equal. So are switching and trapping.
+- A task's cycles are the sum of the waits that were booked to its stints. Its `worst` is the longest
+  of them, and its `late` counts those that are over the workload's limit for it.
+- A policy is named best exactly if none of those waits is over its limit, and no other such policy
+  that was run has fewer cycles. Booking each cycle to the right stint is only tested.
+
 **Checked as it runs.** Every read is still compared with a separate record of what that task wrote.
 Indexes and sums that aren't proved safe are checked too, and a failure there ends the run.
 
@@ -140,6 +150,8 @@ Indexes and sums that aren't proved safe are checked too, and a failure there en
 - The schedule: whose turn it is, when a move arrives, how `work` and `repeat` advance, that every
   script runs to its end, and the count of moves.
 - Adaptive's habits, and that no policy saves or loads a bank sooner than its row above says.
+- Which stint waits for each cycle, and whether that cycle is switching or trapping.
+- That prices and limits leave the rest of the report as it is.
 - The `moved` column, printing each figure in its place, the options and the exit codes.
 
 The whole printed report is compared with a slow, independent model's, on random workloads that use

@@ -86,7 +86,10 @@ test "prices and limits only add to the end of the report" (seed: u32) with scen
     plain = run_command("", input: random_plan(seed).source())
     priced = run_command("", input: random_priced_plan(seed).source())
     expect plain.exit_code == 0 and priced.exit_code == 0
-    expect priced.stdout.cut_text("\npolicy    cycles/switch").0 == plain.stdout
+
+    // The first four sections are the introduction and the three tables of bytes.
+    sections = priced.stdout.split_text("\n\n").map(section => section.trim_end() + "\n")
+    expect sections[..4].join("\n") == plain.stdout
   })
 }
 

@@ -1,14 +1,19 @@
 # Notes
 
 ## Open questions
-None.
+- Should `memory` be a save area's size when its task exits, or its peak? They were the same until
+  a release could shrink an area. It's still the size at exit, so a bank that's saved and later
+  released for good shows as saved bytes and no memory.
 
 ## Rules that must always hold
 1. Under every policy, my task reads exactly the values it last wrote, or zeros if it wrote none.
+   After a release, it reads zeros from each register of that bank until it writes that register
+   again, on any core.
 2. My task never sees another's values, even those of a task that has finished.
 3. My task's values follow it when it moves to another core.
 4. A bank that hasn't changed since its last save is never saved again.
-5. A bank that my task never touched takes no room in its save area.
+5. A bank that my task never touched takes no room in its save area. Nor does one that it has
+   released, until that's next saved.
 6. The bytes, traps and memory in the report are those that the run really took.
 7. Every cycle is counted once. Under each policy, the cycles in all, summed by bank and summed by
    task are equal, and are exactly what the run's saves, restores, zeroings, traps and fetches cost
@@ -17,10 +22,17 @@ None.
    without them.
 9. A policy that made a task wait beyond its limit is never called best.
 10. A long run needs no more memory for having more stints.
+11. A release changes none of my task's other banks, and none of another task's values.
+12. Values that I've released are never saved or restored afterwards.
 
 ## Other rules
 - A bank changes when a write alters at least one byte. Writing the value that's already there
   leaves it clean. A bank that's changed and then changed back has still changed, so it's saved.
+- A released bank is clean and holds zeros. So writing zeros to it changes nothing, and writing the
+  values that it had before is a change.
+- A release takes back no cost: earlier saves and loads of that bank stay in the report. Closing the
+  gap that it leaves in the save area counts as no bytes moved.
+- A policy still loads a released bank early if it would any other, and that counts as zeroing.
 - Adaptive follows two habits. A bank that a task usually uses is loaded before it asks, and a task
   that usually moves is saved as soon as it stops.
 - When a stint ends, a bank that the task left dirty on another core stays there until it's needed.

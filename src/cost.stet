@@ -47,15 +47,14 @@ pub fn Cost.of(kernel: Kernel, task: Task, bank: Bank) -> Cost {
   claim every column: Column { result.figure(column) == taken(kernel, task, bank, column) }
 
   size = kernel.machine.bank_sizes[bank]
-  saves = kernel.machine.saves(task, bank)
   loads = kernel.machine.loads(task, bank)
   Cost {
-    bytes_saved: saves * size,
+    bytes_saved: kernel.machine.saves(task, bank) * size,
     bytes_restored: loads.restores * size,
     bytes_zeroed: loads.clears * size,
     traps: kernel.traps(task, bank),
     fetches: loads.fetches,
-    memory: if saves > 0 { size } else { 0 },
+    memory: if kernel.machine.is_saved(task, bank) { size } else { 0 },
   }
 }
 

@@ -15,7 +15,7 @@ type Registers { bytes: List<u8>, owner: Task? = none }
 // How one task's bank has got onto cores. Its saves are counted by the save area.
 pub data Loads {
   restores: Int = 0,  // from the save area
-  clears: Int = 0,    // as zeros, since it had never been saved
+  clears: Int = 0,    // as zeros, since the save area didn't hold it
   fetches: Int = 0,   // after another core had been interrupted to save it
 }
 
@@ -152,14 +152,14 @@ pub spec fn Machine.only_moved_state(self, before: Machine) -> Bool {
   @has_shape_of(before) and @keeps_values_of(before) and @saved_only_dirty_banks(before)
 }
 
-// A bank that has arrived on a core was restored if it has ever been saved, and otherwise cleared.
+// A bank that has arrived on a core was restored if the save area holds it, and otherwise cleared.
 // It was also fetched if it was dirty where it came from.
 pub spec fn Machine.counted_load(self, before: Machine, task: Task, bank: Bank) -> Bool {
   has_arrived = @core_of(task, bank) is some(core) and before.core_of(task, bank) != core
   now = @loads(task, bank)
   was = before.loads(task, bank)
-  now.restores == was.restores + Int(has_arrived and @saves(task, bank) > 0)
-    and now.clears == was.clears + Int(has_arrived and @saves(task, bank) == 0)
+  now.restores == was.restores + Int(has_arrived and @is_saved(task, bank))
+    and now.clears == was.clears + Int(has_arrived and not @is_saved(task, bank))
     and now.fetches == was.fetches + Int(has_arrived and before.is_dirty(task, bank))
 }
 
@@ -212,6 +212,7 @@ pub spec fn Machine.took(self, before: Machine, bank: Bank, effort: Effort) -> B
 pub spec fn Machine.left_alone(self, before: Machine, task: Task, bank: Bank) -> Bool {
   @placements[task][bank] == before.placements[task][bank]
     and @saves(task, bank) == before.saves(task, bank)
+    and @is_saved(task, bank) == before.is_saved(task, bank)
 }
 
 pub spec fn Machine.left_all_but(self, before: Machine, task: Task, bank: Bank) -> Bool {
@@ -294,12 +295,13 @@ pub fn Machine.is_loaded(self, core: Core, task: Task, bank: Bank) -> Bool {
 }
 
 pub fn Machine.is_dirty(self, task: Task, bank: Bank) -> Bool { @placements[task][bank].is_dirty }
+pub fn Machine.is_saved(self, task: Task, bank: Bank) -> Bool { @areas[task].holds(bank) }
 pub fn Machine.saves(self, task: Task, bank: Bank) -> Int { @areas[task].saves(bank) }
 pub fn Machine.loads(self, task: Task, bank: Bank) -> Loads { @placements[task][bank].loads }
 
 // The room that a bank takes in the task's save area.
 pub spec fn Machine.room(self, task: Int, bank: Int) -> Int {
-  if @areas[task].saves(bank) > 0 { @bank_sizes[bank] } else { 0 }
+  if @areas[task].holds(bank) { @bank_sizes[bank] } else { 0 }
 }
 
 pub fn Machine.save_area_size(self, task: Task) -> Size {

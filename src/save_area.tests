@@ -17,3 +17,22 @@ test "banks are packed in the order of their first saves, and keep their places"
   expect area.restore(0, edit registers)
   expect registers == [4, 5]
 }
+
+test "a released bank gives up its room, and gets new room at the end" {
+  var area = SaveArea.new([2, 1, 3])
+  area.store(1, [1])
+  area.store(2, [2, 3, 4])
+  area.store(0, [5, 6])
+  area.release(2)
+  area.release(2)
+  expect area.bytes == [1, 5, 6] and area.saves(2) == 1
+
+  var registers: List<u8> = [7, 7, 7]
+  expect not area.restore(2, edit registers)
+  expect registers == [0, 0, 0]
+
+  area.store(2, [7, 8, 9])
+  area.store(0, [10, 11])
+  area.store(1, [12])
+  expect area.bytes == [12, 10, 11, 7, 8, 9] and area.saves(2) == 2
+}

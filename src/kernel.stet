@@ -179,6 +179,14 @@ pub fn Kernel.exit(edit self, task: Task) {
   for bank in 0..@machine.bank_sizes.size { @machine.discard(task, bank) }
 }
 
+// This isn't a use of the bank, so it never traps, and leaves the task's habits as they are.
+pub fn Kernel.release(edit self, core: Core, task: Task, bank: Bank) {
+  require @machine.has(core, task, bank)
+  proved require @is_at(task, :running(core))
+
+  @machine.release(core, task, bank)
+}
+
 // A bank is only enabled for the task whose values it holds. Any other task's use of it traps.
 fn Kernel.touch(edit self, core: Core, task: Task, bank: Bank) {
   require @machine.has(core, task, bank)

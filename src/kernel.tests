@@ -76,3 +76,18 @@ test "a task reads its own values on any core" {
   kernel.read(core, ann, vec, 0, edit seen)
   expect seen == [7]
 }
+
+test "a release neither counts as a use, nor forgets the earlier ones" {
+  (releases, is_loaded_early) = each((1, true), (2, false))
+  var kernel = kernel_with(:adaptive)
+  for _ in 0..2 { kernel.stint(0, ann, 7) }
+  for _ in 0..releases {
+    kernel.switch_in(0, ann)
+    kernel.release(0, ann, vec)
+    kernel.switch_out(0, ann, waiter: ann)
+  }
+
+  kernel.stint(0, bo, 99)
+  kernel.switch_in(0, ann)
+  expect kernel.machine.is_loaded(0, ann, vec) == is_loaded_early
+}

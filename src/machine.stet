@@ -424,7 +424,21 @@ pub fn Machine.write(edit self, core: Core, task: Task, bank: Bank, start: Size,
   }
 }
 
-// Frees a finished task's bank without saving it.
+// Drops the task's values in this bank, wherever they are, without saving them.
+pub fn Machine.release(edit self, core: Core, task: Task, bank: Bank) {
+  proved require @has(core, task, bank)
+
+  if @is_loaded(core, task, bank) {
+    @registers[core][bank].bytes.fill(0)
+    @placements[task][bank].is_dirty = false
+  } else {
+    @discard(task, bank)
+  }
+
+  @areas[task].release(bank)
+}
+
+// Takes the task's bank off whichever core has it, without saving it.
 pub fn Machine.discard(edit self, task: Task, bank: Bank) {
   proved require task < @task_count() and bank < @bank_sizes.size
   claim @only_discarded(old self, task) and @left_all_but(old self, task, bank)

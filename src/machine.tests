@@ -68,3 +68,35 @@ test "a save and a load say what they took" {
   machine.write(1, ann, vec, 0, [5, 6])
   expect machine.save(ann, vec) == Effort { saves: 1 }
 }
+
+test "a bank that's released on its own core stays there, as clean zeros" {
+  var machine = after_ann_writes()
+  if each(false, true) { _ = machine.save(ann, vec) }
+  machine.release(0, ann, vec)
+  expect machine.is_loaded(0, ann, vec) and machine.read(0, vec) == [0, 0]
+  expect machine.save(ann, vec) == Effort {} and machine.save_area_size(ann) == 0
+  expect machine.load(1, ann, vec) == Effort { clears: 1 }
+}
+
+test "a bank that's released from another core is on neither, and isn't fetched" {
+  var machine = after_ann_writes()
+  if each(false, true) { _ = machine.save(ann, vec) }
+  _ = machine.load(1, bo, vec)
+  machine.write(1, bo, vec, 0, [3, 4])
+  machine.release(1, ann, vec)
+  expect machine.is_loaded(1, bo, vec) and machine.read(1, vec) == [3, 4]
+  expect machine.save_area_size(ann) == 0
+  expect machine.load(0, ann, vec) == Effort { clears: 1 }
+  expect machine.read(0, vec) == [0, 0]
+}
+
+test "a released bank is saved and restored again once a write has changed it" {
+  var machine = after_ann_writes()
+  _ = machine.save(ann, vec)
+  machine.release(0, ann, vec)
+  machine.write(0, ann, vec, 0, [0, 0])
+  expect machine.save(ann, vec) == Effort {}
+  machine.write(0, ann, vec, 0, [1])
+  expect machine.load(1, ann, vec) == Effort { saves: 1, restores: 1, fetches: 1 }
+  expect machine.read(1, vec) == [1, 0] and machine.save_area_size(ann) == 2
+}

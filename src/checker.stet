@@ -1,5 +1,5 @@
-// Makes the tasks' reads and writes, and checks every read against its own record of what that task
-// wrote. The record knows nothing of cores or save areas.
+// Makes the tasks' reads, writes and releases, and checks every read against its own record of what
+// that task wrote. The record knows nothing of cores or save areas.
 import random
 import ./kernel { Kernel }
 import ./machine { Bank, Core, Machine, Task }
@@ -15,7 +15,8 @@ pub type Checker {
   pub readonly reads: Int,
 }
 
-// What the task last wrote to this byte of the bank, or 0 if it wrote nothing there.
+// What the task last wrote to this byte of the bank, or 0 if it has written nothing there since it
+// began or last released the bank.
 pub spec fn Checker.last_written(self, task: Int, bank: Int, at: Int) -> u8 {
   banks = @written.get(task) else return 0
   bytes = banks.get(bank) else return 0
@@ -108,6 +109,13 @@ pub fn Checker.write(
   }
 
   kernel.write(core, task, span.bank, span.start, bytes)
+}
+
+pub fn Checker.release(edit self, edit kernel: Kernel, core: Core, task: Task, bank: Bank) {
+  proved require kernel.is_at(task, :running(core))
+
+  @written[task][bank].clear()
+  kernel.release(core, task, bank)
 }
 
 pub fn Checker.read(edit self, edit kernel: Kernel, core: Core, task: Task, span: Span) {

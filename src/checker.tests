@@ -47,3 +47,12 @@ test "a made-up value always changes an 8-bit register" {
 
   expect kernel.machine.saves(0, 0) == 2000
 }
+
+test "a value that outlives its release is caught" {
+  var checker = new_checker(), kernel = new_kernel()
+  checker.write(edit kernel, 0, 0, both_registers, 5)
+  checker.release(edit kernel, 0, 0, 0)
+  expect checker.read(edit kernel, 0, 0, both_registers) succeeds
+  kernel.write(0, 0, 0, 0, [5])
+  expect checker.read(edit kernel, 0, 0, both_registers) fails WrongValue { register: 0, .. }
+}

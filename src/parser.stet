@@ -184,6 +184,7 @@ fn parse_step(words: [Str], workload: Workload, banks_by_name: Map<Text, Bank>) 
       span = parse_span(bank, registers, workload, banks_by_name)
       :write(span, parse_value(value, workload.banks[span.bank]))
     }
+    ["release", bank] => :release(find_bank(bank, banks_by_name))
     ["work", ticks] => :work(parse_count(ticks))
     ["yield"] => :yield_core
     ["move", core] => :move_to(parse_core(core, workload))
@@ -192,14 +193,15 @@ fn parse_step(words: [Str], workload: Workload, banks_by_name: Map<Text, Bank>) 
 }
 
 table step_form(keyword: Str) -> Str {
-  "read"   => "'read BANK REGISTERS'"
-  "write"  => "'write BANK REGISTERS [VALUE]'"
-  "work"   => "'work TICKS'"
-  "yield"  => "nothing after 'yield'"
-  "move"   => "'move CORE'"
-  "repeat" => "'repeat TIMES'"
-  "end"    => "nothing after 'end'"
-  else     => "read, write, work, yield, move, repeat or end"
+  "read"    => "'read BANK REGISTERS'"
+  "write"   => "'write BANK REGISTERS [VALUE]'"
+  "release" => "'release BANK'"
+  "work"    => "'work TICKS'"
+  "yield"   => "nothing after 'yield'"
+  "move"    => "'move CORE'"
+  "repeat"  => "'repeat TIMES'"
+  "end"     => "nothing after 'end'"
+  else      => "read, write, release, work, yield, move, repeat or end"
 }
 
 // The registers are written as "3", "0-7" or "all".

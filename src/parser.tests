@@ -15,6 +15,7 @@ test "every kind of line is read" {
       read vec 3
     end
     task bo
+      release vec
       work 9
       yield
       move 0
@@ -33,7 +34,7 @@ test "every kind of line is read" {
     :read(Span { bank: 1, start: 48, end: 64 }),
     :exit,
   ]
-  expect workload.tasks[1].code == [:work(9), :yield_core, :move_to(0), :exit]
+  expect workload.tasks[1].code == [:release(1), :work(9), :yield_core, :move_to(0), :exit]
 }
 
 expect parse("\u{feff}task a\r\n\twork 1\r\nend\r\n") == parse("task a\nwork 1\nend")
@@ -73,9 +74,13 @@ test step_mistake {
   "read v 4"      => "3: expected a register from 0 to 3, but found '4'"
   "read v 2-1"    => "3: expected a register from 2 to 3, but found '1'"
   "read v"        => "3: expected 'read BANK REGISTERS'"
+  "release"       => "3: expected 'release BANK'"
+  "release v 0-3" => "3: expected 'release BANK'"
+  "release v all" => "3: expected 'release BANK'"
+  "release w"     => "3: no bank named 'w' is declared above"
   "move 1"        => "3: expected a core from 0 to 0, but found '1'"
   "work 0"        => "3: expected a number from 1 to 9223372036854775807, but found '0'"
-  "task b"        => "3: expected read, write, work, yield, move, repeat or end"
+  "task b"        => "3: expected read, write, release, work, yield, move, repeat or end"
 }
 
 test "prices are read, in general and for one bank" {
@@ -115,7 +120,7 @@ test price_mistake {
   "price trap 1 for w"                            => "2: no bank named 'w' is declared above"
   "price save 1 per 2;price save 1 per 3"         => "3: 'price save' is given twice"
   "price trap 5 for v;price trap 6 for v"         => "3: 'price trap for v' is given twice"
-  "task b;price trap 1;end"                       => "3: expected read, write, work, yield, move, repeat or end"
+  "task b;price trap 1;end"                       => "3: expected read, write, release, work, yield, move, repeat or end"
 }
 
 test "a limit is read, even before the first price" {
@@ -131,6 +136,6 @@ test limit_mistake {
   "price trap 1;limit a"              => "6: expected 'limit TASK CYCLES'"
   "price trap 1;limit c 1;task c;end" => "6: no task named 'c' is declared above"
   "price trap 1;limit a 1;limit a 1"  => "7: 'limit a' is given twice"
-  "price trap 1;task c;limit c 1;end" => "7: expected read, write, work, yield, move, repeat or end"
+  "price trap 1;task c;limit c 1;end" => "7: expected read, write, release, work, yield, move, repeat or end"
   "limit b 10;limit a 10"             => "5: a limit needs at least one price"
 }

@@ -261,6 +261,7 @@ fn Scheduler.execute(edit self, now: Event, task: Task, workload: Workload) -> E
   match instruction {
     :read(span) => @checker.read(edit @kernel, core, task, span)
     :write(span, value) => @checker.write(edit @kernel, core, task, span, value)
+    :release(bank) => @checker.release(edit @kernel, core, task, bank)
     :work(total) => ticks = progress.work_left.take() else total
     :yield_core => ends_turn = true
     :move_to(destination) => {

@@ -16,6 +16,12 @@ test "work is split among turns" {
   expect counts("quantum 2;task a;work 5;end;task b;work 5;end") == (6, 0, 0)
 }
 
+test "a release takes one tick, and doesn't end the turn" {
+  (releases, switches) = each((1, 2), (2, 3))
+  expect counts("quantum 2;bank v 1 x 8;task a;repeat {releases};release v;end;end;task b;end")
+    == (switches, 0, 0)
+}
+
 test "a move wakes an idle core" {
   expect counts("cores 3;task a;move 2;move 1;move 2;end") == (4, 3, 0)
 }

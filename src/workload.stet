@@ -49,6 +49,7 @@ pub data Span { bank: Bank, start: Size, end: Size }
 pub type Instruction =
   | read(Span)
   | write(Span, value: u64?)  // with no value, the bench makes up new ones
+  | release(Bank)
   | work(ticks: Count)
   | yield_core
   | move_to(Core)

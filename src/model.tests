@@ -16,6 +16,7 @@ pub data Registers { bank: Int, first: Int, last: Int, spelling: Text }
 pub type Step =
   | load(Registers)
   | store(Registers, Int?)
+  | forget(bank: Int)
   | busy(Int)
   | pass
   | go(Int)
@@ -36,6 +37,7 @@ pub data Plan {
   banks: List<BankPlan> = [],
   tasks: List<TaskPlan> = [],
   prices: List<PricePlan> = [],
+  may_release: Bool = false,
 }
 
 pub fn random_plan(seed: u32) -> Plan {
@@ -59,6 +61,7 @@ pub fn random_plan(seed: u32) -> Plan {
   }
 
   plan.banks = List.filled_by(rng.between(0, 4), _ => random_bank(edit rng))
+  plan.may_release = not plan.banks.is_empty() and rng.chance(0.5)
   for _ in 0..rng.between(1, if is_long { 3 } else { 6 }) {
     on: Int? = if rng.chance(0.5) { rng.below(plan.cores) } else { none }
 
@@ -111,6 +114,7 @@ fn random_steps(edit rng: random.Rng, plan: Plan, depth: Int) -> List<Step> {
 }
 
 fn random_step(edit rng: random.Rng, plan: Plan, depth: Int) -> Step {
+  if plan.may_release and rng.chance(0.15) { return :forget(rng.below(plan.banks.size)) }
   match rng.between(if plan.banks.is_empty() { 4 } else { 0 }, 7) {
     0 | 1 => :load(random_registers(edit rng, plan))
     2 | 3 => {
@@ -163,6 +167,7 @@ fn script(steps: [Step]) -> Text {
       :load(registers) => "read {registers.spelling}\n"
       :store(registers, none) => "write {registers.spelling}\n"
       :store(registers, some(value)) => "write {registers.spelling} {value}\n"
+      :forget(bank) => "release b{bank}\n"
       :busy(ticks) => "work {ticks}\n"
       :pass => "yield\n"
       :go(core) => "move {core}\n"
@@ -290,6 +295,13 @@ fn Model.tick(edit self, core: Int) {
         if value != state.values[register] { state.changed = true }
         state.values[register] = value
       }
+    }
+    :forget(bank) => {
+      edit state = @tasks[task].banks[bank]
+      state.values.fill(0)
+      state.changed = false
+      state.cost.memory = 0
+      if state.core != core { state.core = none }
     }
     :busy(_) => {}
     :again(_, _) => panic("repeats are unrolled")

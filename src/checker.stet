@@ -113,6 +113,9 @@ pub fn Checker.write(
 
 pub fn Checker.release(edit self, edit kernel: Kernel, core: Core, task: Task, bank: Bank) {
   proved require kernel.is_at(task, :running(core))
+  claim kernel.stages == old kernel.stages and @register_bytes == old @register_bytes
+  claim kernel.machine.has_released(old kernel.machine, task, bank)
+  claim if (old self).agrees_with(old kernel) { @agrees_with(kernel) }
 
   @written[task][bank].clear()
   kernel.release(core, task, bank)

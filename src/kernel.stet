@@ -45,6 +45,7 @@ pub type Kernel {
     @policy == old @policy and @machine.counted_every_load(old @machine)
   }
   claim every method except [switch_in, switch_out, exit] { @stages == old @stages }
+  claim every method except [release] { @machine.kept_every_save(old @machine) }
   claim every method except [touch, read, write] { @took_no_trap(old self) }
 
 // Each bank's cycles are exactly what its saves, restores, zeroings, fetches and traps cost.
@@ -183,6 +184,10 @@ pub fn Kernel.exit(edit self, task: Task) {
 pub fn Kernel.release(edit self, core: Core, task: Task, bank: Bank) {
   require @machine.has(core, task, bank)
   proved require @is_at(task, :running(core))
+  claim @machine.has_released(old @machine, task, bank)
+  claim identical(@ledger, old @ledger) and identical(@tasks, old @tasks)
+  claim @machine.is_loaded(core, task, bank) == (old @machine).is_loaded(core, task, bank)
+  claim @machine.core_of(task, bank) is none or @machine.core_of(task, bank) == core
 
   @machine.release(core, task, bank)
 }

@@ -74,6 +74,9 @@ pub type Machine {
   claim every pub method { @counted_every_load(old self) }
   claim every pub method except [load] { SaveArea.restore never called }
 
+  // Only a save gives a bank room, and only a release takes it away.
+  claim every pub method except [release] { @kept_every_save(old self) }
+
 pub fn Machine.core_count(self) -> Size { @registers.size }
 pub fn Machine.task_count(self) -> Size { @placements.size }
 
@@ -126,6 +129,34 @@ pub spec fn Machine.has_written(
             before.value(t, b, at)
           }
       }
+    }
+  }
+}
+
+// The bank is as if the task had never touched it, with nothing to save and nothing to restore. No
+// other bank's values or place have changed, and no count has.
+pub spec fn Machine.has_released(self, before: Machine, task: Task, bank: Bank) -> Bool {
+  @has_shape_of(before)
+    and not @is_dirty(task, bank)
+    and not @is_saved(task, bank)
+    and @saves(task, bank) == before.saves(task, bank)
+    and @loads(task, bank) == before.loads(task, bank)
+    and @left_all_but(before, task, bank)
+    and every t in 0..@task_count() {
+      every b, size in @bank_sizes {
+        every at in 0..size {
+          @value(t, b, at) == if t == task and b == bank { 0 } else { before.value(t, b, at) }
+        }
+      }
+    }
+}
+
+// The save areas hold the banks that they held before and those saved since, and no others.
+pub spec fn Machine.kept_every_save(self, before: Machine) -> Bool {
+  @has_shape_of(before) and every t in 0..@task_count() {
+    every b in 0..@bank_sizes.size {
+      @saves(t, b) >= before.saves(t, b)
+        and @is_saved(t, b) == (before.is_saved(t, b) or @saves(t, b) > before.saves(t, b))
     }
   }
 }
@@ -268,6 +299,7 @@ pub spec fn Machine.is_unused(self) -> Bool {
       not @is_dirty(task, bank)
         and @core_of(task, bank) is none
         and @saves(task, bank) == 0
+        and not @is_saved(task, bank)
         and @loads(task, bank) == Loads { restores: 0, clears: 0, fetches: 0 }
         and every at in 0..size { @value(task, bank, at) == 0 }
     }
@@ -338,6 +370,7 @@ fn Machine.evict(edit self, task: Task, bank: Bank) -> Effort {
   proved require task < @task_count() and bank < @bank_sizes.size
   claim @only_moved_state(old self)
   claim @left_all_but(old self, task, bank) and @core_of(task, bank) is none
+  claim @kept_every_save(old self)
   claim @took(old self, bank, result)
   claim @loads(task, bank) == (old self).loads(task, bank)
   claim every core, row in old @registers {
@@ -377,7 +410,7 @@ pub fn Machine.load(edit self, core: Core, task: Task, bank: Bank) -> Effort {
   // date, when it moved back.
   is_fetch = @is_dirty(task, bank)
   saves += @evict(task, bank).saves
-  prove @only_moved_state(old self)
+  prove @only_moved_state(old self) and @kept_every_save(old self)
   Effort { ..@restore(core, task, bank, is_fetch), saves }
 }
 
@@ -386,7 +419,7 @@ fn Machine.restore(edit self, core: Core, task: Task, bank: Bank, is_fetch: Bool
   proved require @registers[core][bank].owner is none and @placements[task][bank].core is none
   claim @only_moved_state(old self) and @is_loaded(core, task, bank)
   claim @took(old self, bank, result)
-  claim @left_all_but(old self, task, bank)
+  claim @left_all_but(old self, task, bank) and @areas == old @areas
 
   edit held = @registers[core][bank]
   edit placement = @placements[task][bank]
@@ -427,6 +460,15 @@ pub fn Machine.write(edit self, core: Core, task: Task, bank: Bank, start: Size,
 // Drops the task's values in this bank, wherever they are, without saving them.
 pub fn Machine.release(edit self, core: Core, task: Task, bank: Bank) {
   proved require @has(core, task, bank)
+  claim @has_released(old self, task, bank)
+  claim @took(old self, bank, Effort {})
+
+  // This core keeps the bank if it had it, and no other core does.
+  claim if (old self).is_loaded(core, task, bank) {
+    @core_of(task, bank) == core
+  } else {
+    @core_of(task, bank) is none
+  }
 
   if @is_loaded(core, task, bank) {
     @registers[core][bank].bytes.fill(0)

@@ -98,9 +98,10 @@ pub fn run(workload: Workload, policy: Policy) -> FinishedRun {
     and result.switches == Kernel.switch_in.calls.size
     and result.reads == Kernel.read.calls.size
 
-  // Only a script's instructions read, write or exit.
+  // Only a script's instructions read, write, release or exit.
   claim never uses Kernel.read except [Scheduler.execute]
   claim never uses Kernel.write except [Scheduler.execute]
+  claim never uses Kernel.release except [Scheduler.execute]
   claim never uses Kernel.exit except [Scheduler.execute]
 
   var scheduler = Scheduler.new(workload, policy)
@@ -231,12 +232,18 @@ fn Scheduler.execute(edit self, now: Event, task: Task, workload: Workload) -> E
       and start + bytes.size == span.end
   }
 
+  claim before Kernel.release(_, on, releaser, bank) {
+    on == now.core and releaser == task and next == :release(bank)
+  }
+
   claim before Kernel.exit(_, finished) { finished == task and next is :exit }
   claim Kernel.read.calls.size == Int(next is :read(_))
   claim Kernel.write.calls.size == Int(next is :write(_, _))
+  claim Kernel.release.calls.size == Int(next is :release(_))
   claim Kernel.exit.calls.size == Int(next is :exit)
 
-  // A write changes the registers that it names, and nothing else changes a live task's values.
+  // A write or a release changes the registers that it names, and nothing else changes a live
+  // task's values.
   claim match next {
     :write(span, value) => carried_out_write(
       old @kernel.machine,
@@ -246,6 +253,7 @@ fn Scheduler.execute(edit self, now: Event, task: Task, workload: Workload) -> E
       value,
       @checker.register_bytes,
     )
+    :release(bank) => @kernel.machine.has_released(old @kernel.machine, task, bank)
     :exit => @kernel.machine.only_discarded(old @kernel.machine, task)
     else => @kernel.machine.only_moved_state(old @kernel.machine)
   }

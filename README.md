@@ -19,10 +19,10 @@ The first table of the full report is:
 |-|-|
 | moved/switch | `moved` divided by the number of switches, to the nearest tenth. A tie goes up. |
 | moved | Bytes saved to memory, plus bytes restored from it. Banks move whole. |
-| zeroed | Bytes cleared for a task that had nothing saved. |
+| zeroed | Bytes cleared for a task that had nothing saved, or had released it. |
 | traps | Uses of a bank that didn't hold the task's values. |
 | fetches | Times that another core had to save a dirty bank that the task had left there. |
-| memory | Bytes of save area. Areas are packed, so a bank that's never saved takes none. |
+| memory | Bytes of save area when the task exits. Areas are packed, so a bank that's never saved, or is released, takes none. |
 
 It exits with 1 if a task reads a wrong value, 2 for bad input, 3 if the report can't be written and
 102 if it's refused the memory that the workload needs. If the report's reader leaves early, as
@@ -56,16 +56,34 @@ ends, only the banks on its own core can be saved.
       end
       move 1             # joins the back of core 1's queue
       read vec 0
+      release vec        # drops this task's values in the whole bank
     end
 
 Cores, tasks and registers are numbered from 0. Each core takes its tasks in turn, and the cores run
-in lockstep. A `read`, `write`, `yield` or `move` takes one tick, as does a task's exit. Saving and
-loading take none, so every policy gets the same schedule. NOTES.md has the finer rules.
+in lockstep. A `read`, `write`, `release`, `yield` or `move` takes one tick, as does a task's exit.
+Saving and loading take none, so every policy gets the same schedule. NOTES.md has the finer rules.
 
 A run of 1,024 tasks on 64 cores, with 7 million switches, takes about 4 seconds. The time grows
 with the instructions that are run and the switches, and not with the length of a `work` that nobody
 waits for. Every bank is kept for every core, even an idle one, and no size limit is set. Memory
 doesn't grow with the number of stints.
+
+## Releasing a bank
+`release vec` says that the task has finished with that bank, as a compiler does at the end of a
+stretch of vector code. It takes a bank that's declared above, and no registers.
+
+- The task's values in the bank are dropped without being saved, wherever they are. A release never
+  traps or fetches, adds to no count of bytes, and costs no cycles.
+- The bank is then like one that the task never touched. It reads as zeros, takes no room in the
+  save area, and has nothing to save until a write changes it. Until it's next saved, loading it
+  counts and costs as zeroing.
+- If the task's core holds the bank for it, it goes on doing so, and using it again there takes no
+  trap. Otherwise nothing is loaded, and no other core holds it for the task any longer.
+- For adaptive, a release isn't a use of the bank, and earlier uses are still remembered.
+- A task may release a bank that it hasn't used, or has just released.
+
+Releasing a saved bank repacks that task's save area, which takes longer to simulate the more banks
+there are. One task that releases 10,000 saved banks takes 0.2 seconds, and 100,000 take 20.
 
 ## Prices and limits
 These lines go outside tasks. examples/media.prices has them for the workload at the top.
@@ -112,25 +130,31 @@ The proofs cover every policy and workload. They begin with the parsed workload,
 figures that go into the report. They don't say that a run finishes, or that it never panics.
 
 **Proved of values**
-- A task's registers start as zeros. Every read returns what that task last wrote, on whichever core
-  it's made. So no task sees another's values, and no run exits with 1.
-- Until a task exits, only its own writes change its registers. Each changes just the registers that
-  it names, and leaves the script's value in every lane. A made-up value always changes the bank.
-- Each `read` or `write` reaches the kernel once, with the running task, its core and the registers
-  in its script. A task runs on one core at a time, and never after its exit.
+- A task's registers start as zeros. Every read returns what that task last wrote, or zeros if it
+  has released the bank since, on whichever core it's made. So no task sees another's values, and no
+  run exits with 1.
+- Until a task exits, only its own writes and releases change its registers. A write changes just
+  the registers that it names, and leaves the script's value in every lane. A made-up value always
+  changes the bank.
+- A release zeroes the bank that it names, and changes no other bank and no other task's values. It
+  leaves that bank clean and out of the save area, so the old values are never saved or restored.
+- Each `read`, `write` or `release` reaches the kernel once, with the running task, its core and the
+  registers in its script. A task runs on one core at a time, and never after its exit.
 
 **Proved of costs**
-- A bank is only saved if a write has changed one of its bytes since its last save, or since the
-  start if it has had none.
+- A bank is only saved if a write has changed one of its bytes since its last save or release, or
+  since the start if it has had neither.
 - A task's memory is the size of its save area, which has room for exactly the banks that have been
-  saved in it. A bank that its script never writes takes none.
-- Each save is counted. Each time a bank arrives on a core, it's counted once: as restored if it has
-  ever been saved, and otherwise as zeroed.
+  saved in it and not released since. A bank that its script never writes takes none.
+- Each save is counted. Each time a bank arrives on a core, it's counted once: as restored if the
+  save area holds it, and otherwise as zeroed.
 - A fetch is counted exactly when one core has another save a bank for it.
 - A trap is counted exactly when a task uses a bank that its core doesn't hold for it. Every switch
   and every read is counted.
 - The bytes saved, restored and zeroed are those counts times the bank's size. The figures by bank,
   by task and in all are their exact sums. The division for `moved/switch` rounds as described.
+- A release adds no save, load, trap, fetch or cycle, and leaves the record of habits alone. The
+  task's core keeps the bank if it had it, and otherwise no core has it.
 - Eager never traps or fetches, and lazy moves nothing at a switch.
 
 **Proved of cycles**
@@ -147,8 +171,8 @@ Indexes and sums that aren't proved safe are checked too, and a failure there en
 
 **Only tested**
 - Reading a workload, which includes turning register numbers into bytes.
-- The schedule: whose turn it is, when a move arrives, how `work` and `repeat` advance, that every
-  script runs to its end, and the count of moves.
+- The schedule: whose turn it is, when a move arrives, how `work` and `repeat` advance, that a
+  release takes one tick, that every script runs to its end, and the count of moves.
 - Adaptive's habits, and that no policy saves or loads a bank sooner than its row above says.
 - Which stint waits for each cycle, and whether that cycle is switching or trapping.
 - That prices and limits leave the rest of the report as it is.

@@ -126,31 +126,31 @@ core, or to the task's own next stint if it's moving. A trap or a fetch belongs 
 was for. Cycles take no ticks, so prices and limits change nothing else in the report.
 
 ## What's proved, and what's tested
-The proofs cover every policy and workload. They begin with the parsed workload, and end with the
-figures that go into the report. They don't say that a run finishes, or that it never panics.
+The proofs cover every policy and workload. They begin after the workload has been read, and end
+before the report is laid out. They don't say that a run finishes, or that it never panics.
 
 **Proved of values**
-- A task's registers start as zeros. Every read returns what that task last wrote, or zeros if it
-  has released the bank since, on whichever core it's made. So no task sees another's values, and no
-  run exits with 1.
+- A task's registers start as zeros. On any core, every read returns what that task last wrote, or
+  zeros if it has released the bank since. So no task sees another's values.
 - Until a task exits, only its own writes and releases change its registers. A write changes just
   the registers that it names, and leaves the script's value in every lane. A made-up value always
   changes the bank.
 - A release zeroes the bank that it names, and changes no other bank and no other task's values. It
   leaves that bank clean and out of the save area, so the old values are never saved or restored.
-- Each `read`, `write` or `release` reaches the kernel once, with the running task, its core and the
-  registers in its script. A task runs on one core at a time, and never after its exit.
+- When a task runs a `read`, `write` or `release`, it's carried out once, on that task's core and on
+  the registers that it names.
+- A task runs on one core at a time, and never after its exit.
 
 **Proved of costs**
 - A bank is only saved if a write has changed one of its bytes since its last save or release, or
   since the start if it has had neither.
-- A task's memory is the size of its save area, which has room for exactly the banks that have been
-  saved in it and not released since. A bank that its script never writes takes none.
+- A task's memory is the final size of its save area, which has room for exactly the banks that have
+  been saved in it and not released since. A bank that its script never writes takes none.
 - Each save is counted. Each time a bank arrives on a core, it's counted once: as restored if the
   save area holds it, and otherwise as zeroed.
-- A fetch is counted exactly when one core has another save a bank for it.
-- A trap is counted exactly when a task uses a bank that its core doesn't hold for it. Every switch
-  and every read is counted.
+- A fetch is counted exactly when a task's bank is loaded on one core while it's dirty on another.
+- A trap is counted exactly when a task uses a bank that its core doesn't hold for it.
+- Every switch and every read is counted.
 - The bytes saved, restored and zeroed are those counts times the bank's size. The figures by bank,
   by task and in all are their exact sums. The division for `moved/switch` rounds as described.
 - A release adds no save, load, trap, fetch or cycle, and leaves the record of habits alone. The
@@ -160,21 +160,27 @@ figures that go into the report. They don't say that a run finishes, or that it 
 **Proved of cycles**
 - Each bank's cycles are exactly what its saves, restores, zeroings, traps and fetches cost at the
   workload's prices. Its own price replaces the general one, and a part of `per` counts as a whole.
-- The cycles in all, summed by bank and summed by task are equal. So are switching and trapping.
-- A task's cycles are the sum of the waits that were booked to its stints. Its `worst` is the longest
-  of them, and its `late` counts those that are over the workload's limit for it.
-- A policy is named best exactly if none of those waits is over its limit, and no other such policy
-  that was run has fewer cycles. Booking each cycle to the right stint is only tested.
+- The cycles in all equal their sum by bank and their sum by task. That holds for `switching` and
+  for `trapping` too.
+- A task's cycles are the sum of its stints' waits. Its `worst` is the longest of those waits, and
+  its `late` counts the ones that are over its limit.
+- Of the policies that were run and had no late stint, exactly those with the fewest cycles are
+  named best.
 
-**Checked as it runs.** Every read is still compared with a separate record of what that task wrote.
-Indexes and sums that aren't proved safe are checked too, and a failure there ends the run.
+The last two take each stint's wait as given. That a cycle goes to the right task and the right
+stint is only tested, and each task's cycles, `worst`, `late` and the verdict all depend on it.
+
+**Checked as it runs.** Every read is still compared with a separate record of what that task wrote,
+though it's proved that they never differ. Indexes and sums that aren't proved safe are checked too,
+and a failure there ends the run.
 
 **Only tested**
 - Reading a workload, which includes turning register numbers into bytes.
-- The schedule: whose turn it is, when a move arrives, how `work` and `repeat` advance, that a
-  release takes one tick, that every script runs to its end, and the count of moves.
+- That a task runs its script in order and to its end, with no instruction skipped or run too often.
+- The schedule: whose turn it is, how many ticks each instruction takes, when a move arrives, the
+  count of moves, and that every policy gets the same schedule.
 - Adaptive's habits, and that no policy saves or loads a bank sooner than its row above says.
-- Which stint waits for each cycle, and whether that cycle is switching or trapping.
+- Whether a cycle is switching or trapping.
 - That prices and limits leave the rest of the report as it is.
 - The `moved` column, printing each figure in its place, the options and the exit codes.
 

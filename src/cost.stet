@@ -34,11 +34,14 @@ pub spec fn taken(kernel: Kernel, task: Int, bank: Int, column: Column) -> Int {
     :zeroed => machine.loads(task, bank).clears * machine.bank_sizes[bank]
     :traps => kernel.traps(task, bank)
     :fetches => machine.loads(task, bank).fetches
-    :memory => machine.room(task, bank)
+    :memory => if machine.saves(task, bank) > 0 { machine.bank_sizes[bank] } else { 0 }
   }
 }
 
+// Banks that were saved at different times can share room, so a task's memory isn't their sum.
 pub spec fn taken_by_task(kernel: Kernel, task: Int, column: Column) -> Int {
+  if not (0 <= task < kernel.machine.task_count()) { return 0 }
+  if column is :memory { return kernel.machine.memory(task) }
   range_list(0, kernel.machine.bank_sizes.size).sum(bank => taken(kernel, task, bank, column))
 }
 
@@ -90,8 +93,7 @@ pub fn Cost.of_task(kernel: Kernel, task: Task) -> Cost {
     total.add(Cost.of(kernel, task, bank))
   }
 
-  // The area is measured, so that this stays right if it's ever given a header or padding.
-  Cost { ..total, memory: kernel.machine.save_area_size(task) }
+  Cost { ..total, memory: kernel.machine.memory(task) }
 }
 
 pub fn Cost.of_run(kernel: Kernel) -> Cost {

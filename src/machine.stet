@@ -77,6 +77,10 @@ pub type Machine {
   // Only a save gives a bank room, and only a release takes it away.
   claim every pub method except [release] { @kept_every_save(old self) }
 
+  // A task's memory starts at 0, and only ever grows to what its save area takes. So it's the least
+  // that would have held that area all along.
+  claim every pub method { @tracked_every_peak(old self) }
+
 pub fn Machine.core_count(self) -> Size { @registers.size }
 pub fn Machine.task_count(self) -> Size { @placements.size }
 
@@ -159,6 +163,11 @@ pub spec fn Machine.kept_every_save(self, before: Machine) -> Bool {
         and @is_saved(t, b) == (before.is_saved(t, b) or @saves(t, b) > before.saves(t, b))
     }
   }
+}
+
+pub spec fn Machine.tracked_every_peak(self, before: Machine) -> Bool {
+  @has_shape_of(before)
+    and every t in 0..@task_count() { @memory(t) == max(before.memory(t), @area_size(t)) }
 }
 
 // The bank was left alone, or else it was dirty, has been saved once, and is now clean.
@@ -295,7 +304,7 @@ proof fn totals_follow(now: Machine, before: Machine, task: Task, bank: Bank) {
 // Every value and count is 0, and no bank is on a core.
 pub spec fn Machine.is_unused(self) -> Bool {
   every task in 0..@task_count() {
-    every bank, size in @bank_sizes {
+    @memory(task) == 0 and every bank, size in @bank_sizes {
       not @is_dirty(task, bank)
         and @core_of(task, bank) is none
         and @saves(task, bank) == 0
@@ -336,11 +345,14 @@ pub spec fn Machine.room(self, task: Int, bank: Int) -> Int {
   if @areas[task].holds(bank) { @bank_sizes[bank] } else { 0 }
 }
 
-pub fn Machine.save_area_size(self, task: Task) -> Size {
+pub fn Machine.area_size(self, task: Task) -> Size {
   claim result == range_list(0, @bank_sizes.size).sum(bank => @room(task, bank))
 
   @areas[task].size_in_bytes()
 }
+
+// The room that the task's save area needs.
+pub fn Machine.memory(self, task: Task) -> Size { @area_size(task) }
 
 // What an instruction on this core sees.
 pub fn Machine.read(self, core: Core, bank: Bank) -> [u8] { @registers[core][bank].bytes }

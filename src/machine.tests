@@ -17,7 +17,7 @@ test "a task that takes over a bank sees zeros, and its owner gets it back whole
   _ = machine.load(0, ann, vec)
   expect machine.read(0, vec) == [1, 2]
   expect machine.loads(ann, vec) == Loads { clears: 1, restores: 1 }
-  expect machine.save_area_size(ann) == 2 and machine.save_area_size(bo) == 0
+  expect machine.area_size(ann) == 2 and machine.area_size(bo) == 0
 }
 
 test "a dirty bank is fetched from another core, and a clean one needn't be" {
@@ -74,7 +74,7 @@ test "a bank that's released on its own core stays there, as clean zeros" {
   if each(false, true) { _ = machine.save(ann, vec) }
   machine.release(0, ann, vec)
   expect machine.is_loaded(0, ann, vec) and machine.read(0, vec) == [0, 0]
-  expect machine.save(ann, vec) == Effort {} and machine.save_area_size(ann) == 0
+  expect machine.save(ann, vec) == Effort {} and machine.area_size(ann) == 0
   expect machine.load(1, ann, vec) == Effort { clears: 1 }
 }
 
@@ -85,7 +85,7 @@ test "a bank that's released from another core is on neither, and isn't fetched"
   machine.write(1, bo, vec, 0, [3, 4])
   machine.release(1, ann, vec)
   expect machine.is_loaded(1, bo, vec) and machine.read(1, vec) == [3, 4]
-  expect machine.save_area_size(ann) == 0
+  expect machine.area_size(ann) == 0
   expect machine.load(0, ann, vec) == Effort { clears: 1 }
   expect machine.read(0, vec) == [0, 0]
 }
@@ -98,5 +98,5 @@ test "a released bank is saved and restored again once a write has changed it" {
   expect machine.save(ann, vec) == Effort {}
   machine.write(0, ann, vec, 0, [1])
   expect machine.load(1, ann, vec) == Effort { saves: 1, restores: 1, fetches: 1 }
-  expect machine.read(1, vec) == [1, 0] and machine.save_area_size(ann) == 2
+  expect machine.read(1, vec) == [1, 0] and machine.area_size(ann) == 2
 }

@@ -221,6 +221,7 @@ pub data ModelBank {
   values: List<Int>,
   core: Int? = none,
   changed: Bool = false,
+  is_saved: Bool = false,
   cost: Cost = Cost {},
 }
 
@@ -229,7 +230,10 @@ pub data ModelTask {
   banks: List<ModelBank>,
   stints: List<Stint> = [],
   saves_on_moving: List<Charge> = [],  // for its next stint
+  area_sizes: List<Int> = [],          // after each save
 }
+
+pub fn ModelTask.memory(self) -> Int { @area_sizes.max() else 0 }
 
 // The task at the front of the queue is the one that runs.
 pub data ModelCore {
@@ -300,7 +304,7 @@ fn Model.tick(edit self, core: Int) {
       edit state = @tasks[task].banks[bank]
       state.values.fill(0)
       state.changed = false
-      state.cost.memory = 0
+      state.is_saved = false
       if state.core != core { state.core = none }
     }
     :busy(_) => {}
@@ -342,7 +346,7 @@ fn Model.requeue(edit self, from: Int, to: Int) {
   if @is_early(task, stint => stint.moved) {
     for bank in 0..@plan.banks.size {
       if @tasks[task].banks[bank].core != from { continue }
-      for what in @tasks[task].banks[bank].save(for_core: from) {
+      for what in @tasks[task].save(bank, for_core: from) {
         edit owed = if to == from {
           @cores[from].saves_on_stopping
         } else {
@@ -377,15 +381,15 @@ fn Model.bring(edit self, core: Int, task: Int, bank: Int) -> List<Text> {
   var done = List<Text>()
   for edit other in @tasks {
     if other.banks[bank].core == core {
-      done += other.banks[bank].save(for_core: core)
+      done += other.save(bank, for_core: core)
       other.banks[bank].core = none
     }
   }
 
+  done += @tasks[task].save(bank, for_core: core)
   edit state = @tasks[task].banks[bank]
-  done += state.save(for_core: core)
   state.core = core
-  if state.cost.memory > 0 {
+  if state.is_saved {
     state.cost.bytes_restored += state.size
     done + ["restore"]
   } else {
@@ -394,13 +398,17 @@ fn Model.bring(edit self, core: Int, task: Int, bank: Int) -> List<Text> {
   }
 }
 
-fn ModelBank.save(edit self, for_core: Int) -> List<Text> {
-  if not @changed { return [] }
-  if @core != for_core { @cost.fetches += 1 }
-  @changed = false
-  @cost.bytes_saved += @size
-  @cost.memory = @size
-  if @core != for_core { ["fetch", "save"] } else { ["save"] }
+fn ModelTask.save(edit self, bank: Int, for_core: Int) -> List<Text> {
+  edit state = @banks[bank]
+  if not state.changed { return [] }
+  is_fetch = state.core != for_core
+  if is_fetch { state.cost.fetches += 1 }
+  state.changed = false
+  state.is_saved = true
+  state.cost.bytes_saved += state.size
+  state.cost.memory = state.size
+  @area_sizes.push(@banks.filter(other => other.is_saved).sum(saved => saved.size))
+  if is_fetch { ["fetch", "save"] } else { ["save"] }
 }
 
 // The report for these policies, with one space between columns.
@@ -425,20 +433,23 @@ pub fn expected_report(plan: Plan, policies: [Str]) -> Text {
   for model in models {
     costs = model.tasks.flat_map(task => task.banks.map(state => state.cost))
     moved = costs.sum(cost => cost.bytes_saved + cost.bytes_restored)
-    text.add("{model.policy} {quotient(moved, switches)} {sums(costs)}\n")
+    memory = model.tasks.sum(task => task.memory())
+    text.add("{model.policy} {quotient(moved, switches)} {sums(costs, memory)}\n")
   }
 
   text.add("\nbank policy {headings}\n")
   for bank in 0..plan.banks.size {
     for model in models {
-      text.add("b{bank} {model.policy} {sums(model.tasks.map(task => task.banks[bank].cost))}\n")
+      costs = model.tasks.map(task => task.banks[bank].cost)
+      text.add("b{bank} {model.policy} {sums(costs, costs.sum(cost => cost.memory))}\n")
     }
   }
 
   text.add("\ntask policy {headings}\n")
   for task in 0..plan.tasks.size {
     for model in models {
-      text.add("t{task} {model.policy} {sums(model.tasks[task].banks.map(state => state.cost))}\n")
+      costs = model.tasks[task].banks.map(state => state.cost)
+      text.add("t{task} {model.policy} {sums(costs, model.tasks[task].memory())}\n")
     }
   }
 
@@ -513,7 +524,7 @@ fn quotient(amount: Int, switches: Int) -> Text {
   "{digits[..digits.size - 1]}.{digits[digits.size - 1..]}"
 }
 
-fn sums(costs: [Cost]) -> Text {
+fn sums(costs: [Cost], memory: Int) -> Text {
   figures = [
     costs.sum(cost => cost.bytes_saved + cost.bytes_restored),
     costs.sum(cost => cost.bytes_saved),
@@ -521,7 +532,7 @@ fn sums(costs: [Cost]) -> Text {
     costs.sum(cost => cost.bytes_zeroed),
     costs.sum(cost => cost.traps),
     costs.sum(cost => cost.fetches),
-    costs.sum(cost => cost.memory),
+    memory,
   ]
 
   figures.map(figure => figure.with_commas()).join(" ")

@@ -1,9 +1,7 @@
 # Notes
 
 ## Open questions
-- Should `memory` be a save area's size when its task exits, or its peak? They were the same until
-  a release could shrink an area. It's still the size at exit, so a bank that's saved and later
-  released for good shows as saved bytes and no memory.
+None.
 
 ## Rules that must always hold
 1. Under every policy, my task reads exactly the values it last wrote, or zeros if it wrote none.
@@ -24,6 +22,8 @@
 10. A long run needs no more memory for having more stints.
 11. A release changes none of my task's other banks, and none of another task's values.
 12. Values that I've released are never saved or restored afterwards.
+13. The memory reported for my task is the least that would have held its save area throughout the
+    run.
 
 ## Other rules
 - A bank changes when a write alters at least one byte. Writing the value that's already there
@@ -46,7 +46,7 @@
 - A `move` to the core that the task is on is a `yield`. Tasks only move when their scripts say so.
 - Within a tick, the lower core goes first. A task that moves joins its new queue when that tick is
   over, ahead of a task there whose turn ended in the same tick.
-- A finished task's banks are dropped without being saved. Its memory is reported as it was then.
+- A finished task's banks are dropped without being saved.
 - A save's bytes are charged to the task whose values it keeps, even if another task's trap caused
   it. Its cycles go to the task that waits.
 - Memory counts the saved banks' bytes, with no header or padding.

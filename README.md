@@ -22,7 +22,12 @@ The first table of the full report is:
 | zeroed | Bytes cleared for a task that had nothing saved, or had released it. |
 | traps | Uses of a bank that didn't hold the task's values. |
 | fetches | Times that another core had to save a dirty bank that the task had left there. |
-| memory | Bytes of save area when the task exits. Areas are packed, so a bank that's never saved, or is released, takes none. |
+| memory | The most room that a task's save area ever took at once. Areas are packed, so a bank that's never saved takes none. |
+
+The run's memory is the sum of its tasks', even if their peaks came at different times. A bank's is
+its size, once for each task that ever saved it. A release frees a bank's room for others, so the
+banks may sum to more than the run. A task that has 2,048 bytes saved, releases them, and then has
+128 saved needs 2,048.
 
 It exits with 1 if a task reads a wrong value, 2 for bad input, 3 if the report can't be written and
 102 if it's refused the memory that the workload needs. If the report's reader leaves early, as
@@ -144,15 +149,19 @@ before the report is laid out. They don't say that a run finishes, or that it ne
 **Proved of costs**
 - A bank is only saved if a write has changed one of its bytes since its last save or release, or
   since the start if it has had neither.
-- A task's memory is the final size of its save area, which has room for exactly the banks that have
-  been saved in it and not released since. A bank that its script never writes takes none.
+- A task's save area has room for exactly the banks that have been saved in it and not released
+  since. A bank that its script never writes takes none.
+- A task's memory is the most room that its save area ever took at once, and so the least that would
+  have held it throughout the run. The run's memory is the sum of its tasks'. A bank's memory is its
+  size, once for each task that ever saved it.
 - Each save is counted. Each time a bank arrives on a core, it's counted once: as restored if the
   save area holds it, and otherwise as zeroed.
 - A fetch is counted exactly when a task's bank is loaded on one core while it's dirty on another.
 - A trap is counted exactly when a task uses a bank that its core doesn't hold for it.
 - Every switch and every read is counted.
-- The bytes saved, restored and zeroed are those counts times the bank's size. The figures by bank,
-  by task and in all are their exact sums. The division for `moved/switch` rounds as described.
+- The bytes saved, restored and zeroed are those counts times the bank's size. Those bytes, and the
+  traps and fetches, are summed exactly by bank, by task and in all. The division for `moved/switch`
+  rounds as described.
 - A release adds no save, load, trap, fetch or cycle, and leaves the record of habits alone. The
   task's core keeps the bank if it had it, and otherwise no core has it.
 - Eager never traps or fetches, and lazy moves nothing at a switch.

@@ -57,7 +57,7 @@ pub fn Cost.of(kernel: Kernel, task: Task, bank: Bank) -> Cost {
     bytes_zeroed: loads.clears * size,
     traps: kernel.traps(task, bank),
     fetches: loads.fetches,
-    memory: if kernel.machine.is_saved(task, bank) { size } else { 0 },
+    memory: if kernel.machine.saves(task, bank) > 0 { size } else { 0 },
   }
 }
 

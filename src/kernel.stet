@@ -46,6 +46,7 @@ pub type Kernel {
   }
   claim every method except [switch_in, switch_out, exit] { @stages == old @stages }
   claim every method except [release] { @machine.kept_every_save(old @machine) }
+  claim every method { @machine.tracked_every_peak(old @machine) }
   claim every method except [touch, read, write] { @took_no_trap(old self) }
 
 // Each bank's cycles are exactly what its saves, restores, zeroings, fetches and traps cost.

@@ -158,7 +158,7 @@ pub spec fn Machine.has_released(self, before: Machine, task: Task, bank: Bank) 
 // The save areas hold the banks that they held before and those saved since, and no others.
 pub spec fn Machine.kept_every_save(self, before: Machine) -> Bool {
   @has_shape_of(before) and every t in 0..@task_count() {
-    every b in 0..@bank_sizes.size {
+    @area_size(t) >= before.area_size(t) and every b in 0..@bank_sizes.size {
       @saves(t, b) >= before.saves(t, b)
         and @is_saved(t, b) == (before.is_saved(t, b) or @saves(t, b) > before.saves(t, b))
     }
@@ -351,8 +351,8 @@ pub fn Machine.area_size(self, task: Task) -> Size {
   @areas[task].size_in_bytes()
 }
 
-// The room that the task's save area needs.
-pub fn Machine.memory(self, task: Task) -> Size { @area_size(task) }
+// The most room that the task's save area has taken at once.
+pub fn Machine.memory(self, task: Task) -> Size { @areas[task].peak }
 
 // What an instruction on this core sees.
 pub fn Machine.read(self, core: Core, bank: Bank) -> [u8] { @registers[core][bank].bytes }
@@ -382,7 +382,7 @@ fn Machine.evict(edit self, task: Task, bank: Bank) -> Effort {
   proved require task < @task_count() and bank < @bank_sizes.size
   claim @only_moved_state(old self)
   claim @left_all_but(old self, task, bank) and @core_of(task, bank) is none
-  claim @kept_every_save(old self)
+  claim @kept_every_save(old self) and @tracked_every_peak(old self)
   claim @took(old self, bank, result)
   claim @loads(task, bank) == (old self).loads(task, bank)
   claim every core, row in old @registers {
@@ -423,6 +423,7 @@ pub fn Machine.load(edit self, core: Core, task: Task, bank: Bank) -> Effort {
   is_fetch = @is_dirty(task, bank)
   saves += @evict(task, bank).saves
   prove @only_moved_state(old self) and @kept_every_save(old self)
+  prove @tracked_every_peak(old self)
   Effort { ..@restore(core, task, bank, is_fetch), saves }
 }
 

@@ -6,7 +6,11 @@
 
 type Slot { size: Size, offset: Size? = none, saves: Int = 0 }
 
-pub type SaveArea { bytes: List<u8>, slots: List<Slot> }
+pub type SaveArea {
+  bytes: List<u8>,
+  slots: List<Slot>,
+  pub readonly peak: Size,  // the most room that it has taken at once
+}
   // Each saved bank lies inside the area, and no two overlap.
   claim every slot in @slots {
     if slot.offset is some(at) { at + slot.size <= @bytes.size }
@@ -17,6 +21,12 @@ pub type SaveArea { bytes: List<u8>, slots: List<Slot> }
   // The area has room for the banks that it holds, and for nothing else.
   claim every slot in @slots { slot.saves >= Int(slot.offset is not none) }
   claim @bytes.size == @slots.sum(slot => if slot.offset is none { 0 } else { slot.size })
+
+  claim every method { @peak == max(old @peak, @bytes.size) }
+
+  // The peak is enough for any bank that was ever saved, and has no room for one that wasn't.
+  claim @bytes.size <= @peak and every slot in @slots { slot.saves == 0 or slot.size <= @peak }
+  claim @peak <= @slots.sum(slot => if slot.saves > 0 { slot.size } else { 0 })
 
 spec fn are_apart(a: Slot, b: Slot) -> Bool {
   a_at = a.offset else return true
@@ -34,7 +44,7 @@ pub spec fn SaveArea.byte(self, bank: Int, at: Int) -> u8 {
 }
 
 pub fn SaveArea.new(bank_sizes: [Size]) -> SaveArea {
-  claim result.bank_count() == bank_sizes.size
+  claim result.bank_count() == bank_sizes.size and result.peak == 0
   claim every bank, size in bank_sizes {
     result.bank_size(bank) == size
       and result.saves(bank) == 0
@@ -42,7 +52,7 @@ pub fn SaveArea.new(bank_sizes: [Size]) -> SaveArea {
       and every at in 0..size { result.byte(bank, at) == 0 }
   }
 
-  SaveArea { bytes: [], slots: bank_sizes.map(size => Slot { size }) }
+  SaveArea { bytes: [], slots: bank_sizes.map(size => Slot { size }), peak: 0 }
 }
 
 pub fn SaveArea.size_in_bytes(self) -> Size {
@@ -79,6 +89,7 @@ pub fn SaveArea.store(edit self, bank: Size, registers: [u8]) {
   } else {
     slot.offset = @bytes.size
     @bytes.extend(registers)
+    @peak = max(@peak, @bytes.size)
   }
 }
 

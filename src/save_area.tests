@@ -36,3 +36,14 @@ test "a released bank gives up its room, and gets new room at the end" {
   area.store(1, [12])
   expect area.bytes == [12, 10, 11, 7, 8, 9] and area.saves(2) == 2
 }
+
+test "the peak is the most room that was taken at once" {
+  var area = SaveArea.new([3, 2, 2])
+  area.store(0, [1, 2, 3])
+  area.release(0)
+  area.store(1, [4, 5])
+  expect area.size_in_bytes() == 2 and area.peak == 3
+  area.store(2, [6, 7])
+  area.store(2, [8, 9])
+  expect area.peak == 4
+}

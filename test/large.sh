@@ -19,7 +19,7 @@ grep -qF 'with 1,010,000 switches' out
 [ "$(totals lazy)" = '2048000000 2048000000 1010000 20480000' ]
 [ "$(totals adaptive)" = '2048000000 2048000000 20000 20480000' ]
 
-# As many tasks save two banks, and release the first of them, 100 times. Only tile is left at exit.
+# As many tasks save two banks, and release the first of them, 100 times.
 awk 'BEGIN {
   print "cores 64\nbank vec 32 x 512\nbank tile 1 x 512"
   for (task = 0; task < 10000; task++) {
@@ -29,9 +29,9 @@ awk 'BEGIN {
 }' > releasing
 "$PROGRAM" releasing > out
 grep -qF 'with 1,010,000 switches' out
-[ "$(totals eager)" = '2048640000 2112000000 0 640000' ]
-[ "$(totals lazy)" = '2048640000 64000000 2020000 640000' ]
-[ "$(totals adaptive)" = '2048640000 2091520000 40000 640000' ]
+[ "$(totals eager)" = '2048640000 2112000000 0 21120000' ]
+[ "$(totals lazy)" = '2048640000 64000000 2020000 21120000' ]
+[ "$(totals adaptive)" = '2048640000 2091520000 40000 21120000' ]
 
 awk 'BEGIN {
   print "bank vec 1 x 8\ntask deep"

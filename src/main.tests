@@ -1007,3 +1007,57 @@ test "the run's memory is the sum of its tasks' peaks, whenever they came" with 
 
   expect_report("--policy lazy", input, expected)
 }
+
+test "a comment may fill a line or follow a lone #, and may hold anything" with scenarios {
+  input = """
+    #####
+    #cores 2
+    bank vec 32 x 512 # bank #1
+    task a #
+      #write vec all #0
+      write vec all 0\t#\tas in mov v0, #0
+      yield
+    end
+    task b
+      read vec 0
+    end
+    """
+
+  expected = """
+    Ran 2 tasks on 1 core, with 3 switches and 0 moves.
+    Checked 1 read under each policy, and found no wrong value.
+    Sizes are in bytes. Without packing, each task's memory would be 2,048.
+
+    policy  moved/switch  moved  saved  restored  zeroed  traps  fetches  memory
+    eager            0.0      0      0         0   6,144      0        0       0
+
+    bank  policy  moved  saved  restored  zeroed  traps  fetches  memory
+    vec   eager       0      0         0   6,144      0        0       0
+
+    task  policy  moved  saved  restored  zeroed  traps  fetches  memory
+    a     eager       0      0         0   4,096      0        0       0
+    b     eager       0      0         0   2,048      0        0       0
+
+    """
+
+  expect_report("--policy eager", input, expected)
+}
+
+test "a # that touches a word is refused by its line" with scenarios {
+  (input, line) = each(
+    ("bank vec 32 x 512\ntask a\n  write vec all #0\n  yield\nend\n", 3),
+    (
+      "cores 2\nbank vec 32 x 512\n# Both belong on core 0.\n"
+        + "task enc#1 on 0\n  write vec 0\n  yield\nend\n"
+        + "task dec#1 on 0\n  write vec 0\n  yield\nend\n",
+      4,
+    ),
+  )
+
+  rule = "unless it begins the line, the first '#' needs white space before it, "
+    + "and white space or the line's end after it"
+  with_tool(() => {
+    expect run_command("", input: input)
+      == CommandResult { exit_code: 2, stderr: "regbench: line {line}: {rule}\n" }
+  })
+}

@@ -1,3 +1,6 @@
+import random
+import ./model { random_priced_plan }
+
 test "every kind of line is read" {
   workload = parse("""
     # A comment
@@ -138,4 +141,39 @@ test limit_mistake {
   "price trap 1;limit a 1;limit a 1"  => "7: 'limit a' is given twice"
   "price trap 1;task c;limit c 1;end" => "7: expected read, write, release, work, yield, move, repeat or end"
   "limit b 10;limit a 10"             => "5: a limit needs at least one price"
+}
+
+// The vertical tab and the no-break space don't separate words, so they aren't white space.
+const scraps: List<Text> = ["", " ", " ", "\t", "\u{c}", "\u{b}", "\u{a0}", "#", "0", "é"]
+
+fn random_scraps(edit rng: random.Rng) -> Text {
+  List.filled_by(rng.below(3), _ => scraps[rng.below(scraps.size)]).join("")
+}
+
+// The workload, or the line that's refused.
+fn outcome(lines: [Text]) -> (Workload?, Int?) {
+  workload = parse(lines.join("\n") + "\n") catch e { return (none, e.line) }
+  (workload, none)
+}
+
+test "a # anywhere either begins a comment between words or is refused by its line" (seed: u32) {
+  var rng = random.new(seed)
+  plain = random_priced_plan(seed).source().lines().map(line => "{line}")
+  for _ in 0..20 {
+    index = rng.below(plain.size)
+    line = plain[index]
+    at = [0, line.size, rng.below(line.size)][rng.below(3)]
+    var lines = copy plain
+    lines[index] = "{line[..at]}{random_scraps(edit rng)}#{random_scraps(edit rng)}{line[at..]}"
+
+    words = lines[index].words().list()
+    first = words.find_where(word => word.has('#')) else panic("a # was put in")
+    if words[first] == "#" or words[0].starts_with("#") {
+      var uncommented = copy plain
+      uncommented[index] = words[..first].join(" ")
+      expect outcome(lines) == outcome(uncommented)
+    } else {
+      expect outcome(lines) == (none, index + 1)
+    }
+  }
 }

@@ -52,6 +52,7 @@ None.
 - Memory counts the saved banks' bytes, with no header or padding.
 - A task has no habits at first, unless the workload says `habit 0 of N`, which makes adaptive eager.
 - `cores` comes before the first task, and a bank before its first use. Nothing is declared twice.
+- White space, between words and around a `#`, is a space, a tab, a form feed or a carriage return.
 - A workload needs a task, a `repeat` needs a body, and a value has to fit its register and a lane.
 - A general price covers the banks that are declared below it too. A price of 0 is still a price: it
   replaces the general one for its bank, allows limits and brings the tables of cycles.

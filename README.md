@@ -64,6 +64,10 @@ ends, only the banks on its own core can be saved.
       release vec        # drops this task's values in the whole bank
     end
 
+A line that begins with `#`, after any white space, is a comment. On any other line, the first `#`
+must have white space before it, and white space or the line's end after it. Anything may follow
+that. So `write vec all #0` and `task enc#1` are refused.
+
 Cores, tasks and registers are numbered from 0. Each core takes its tasks in turn, and the cores run
 in lockstep. A `read`, `write`, `release`, `yield` or `move` takes one tick, as does a task's exit.
 Saving and loading take none, so every policy gets the same schedule. NOTES.md has the finer rules.

@@ -32,9 +32,12 @@ pub fn parse(source: Str) -> Workload {
   lines = source.trim_prefix("\u{feff}").lines()
   for index, text in lines {
     line = index + 1
-    words = text.cut('#').0.words().list()
-    if words.is_empty() { continue }
-    parser.add_line(words, line) catch e { fail Mistake { line, message: e.message } }
+    {
+      words = without_comment(text).words().list()
+      if not words.is_empty() { parser.add_line(words, line) }
+    } catch e {
+      fail Mistake { line, message: e.message }
+    }
   }
 
   if parser.first_limit_line is some(line) and parser.workload.prices.is_empty() {
@@ -50,6 +53,20 @@ pub fn parse(source: Str) -> Workload {
   }
 
   parser.workload
+}
+
+// A `#` that touches a word, as in `#0` or `enc#1`, was probably meant as part of the line.
+fn without_comment(text: Str) -> Str {
+  (code, some(comment)) = text.cut('#') else return text
+  if code.trim().is_empty() { return code }
+  if code[code.size - 1].is_space() and (comment.is_empty() or comment[0].is_space()) {
+    return code
+  }
+
+  fail problem(
+    "unless it begins the line, the first '#' needs white space before it, "
+      + "and white space or the line's end after it"
+  )
 }
 
 fn Parser.add_line(edit self, words: [Str], line: Int) {

@@ -100,3 +100,10 @@ test "a released bank is saved and restored again once a write has changed it" {
   expect machine.load(1, ann, vec) == Effort { saves: 1, restores: 1, fetches: 1 }
   expect machine.read(1, vec) == [1, 0] and machine.area_size(ann) == 2
 }
+
+test "a core keeps no bytes before a task comes, or once its bank has followed it elsewhere" {
+  var machine = after_ann_writes()
+  expect machine.read(1, vec).is_empty()
+  _ = machine.load(1, ann, vec)
+  expect machine.read(0, vec).is_empty()
+}

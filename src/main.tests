@@ -1061,3 +1061,47 @@ test "a # that touches a word is refused by its line" with scenarios {
       == CommandResult { exit_code: 2, stderr: "regbench: line {line}: {rule}\n" }
   })
 }
+
+test "a task may run on any of 100,000 cores" with scenarios {
+  input = """
+    cores 100000
+    bank tile 8 x 8192
+    task a on 99999
+      write tile all
+      move 500
+      read tile all
+    end
+    task b on 7
+      write tile 0 5
+      move 500
+      read tile all
+    end
+    """
+
+  expected = """
+    Ran 2 tasks on 100,000 cores, with 4 switches and 2 moves.
+    Checked 2 reads under each policy, and found no wrong value.
+    Sizes are in bytes. Without packing, each task's memory would be 8,192.
+
+    policy    moved/switch   moved   saved  restored  zeroed  traps  fetches  memory
+    eager           8192.0  32,768  16,384    16,384  16,384      0        0  16,384
+    lazy            8192.0  32,768  16,384    16,384  16,384      4        2  16,384
+    adaptive        8192.0  32,768  16,384    16,384  16,384      4        2  16,384
+
+    bank  policy     moved   saved  restored  zeroed  traps  fetches  memory
+    tile  eager     32,768  16,384    16,384  16,384      0        0  16,384
+    tile  lazy      32,768  16,384    16,384  16,384      4        2  16,384
+    tile  adaptive  32,768  16,384    16,384  16,384      4        2  16,384
+
+    task  policy     moved  saved  restored  zeroed  traps  fetches  memory
+    a     eager     16,384  8,192     8,192   8,192      0        0   8,192
+    a     lazy      16,384  8,192     8,192   8,192      2        1   8,192
+    a     adaptive  16,384  8,192     8,192   8,192      2        1   8,192
+    b     eager     16,384  8,192     8,192   8,192      0        0   8,192
+    b     lazy      16,384  8,192     8,192   8,192      2        1   8,192
+    b     adaptive  16,384  8,192     8,192   8,192      2        1   8,192
+
+    """
+
+  expect_report("", input, expected)
+}

@@ -40,13 +40,19 @@ pub type Machine {
       and every bank, size in @bank_sizes { area.bank_size(bank) == size }
   }
 
+  // A core only has bytes for the banks that it holds for a task.
+  claim every row in @registers {
+    every bank, held in row {
+      held.bytes.size == if held.owner is none { 0 } else { @bank_sizes[bank] }
+    }
+  }
+
   // Cores and tasks agree about who has what.
   claim every core, row in @registers {
     every bank, held in row {
-      held.bytes.size == @bank_sizes[bank]
-        and if held.owner is some(task) {
-          task < @placements.size and @placements[task][bank].core == core
-        }
+      if held.owner is some(task) {
+        task < @placements.size and @placements[task][bank].core == core
+      }
     }
   }
   claim every task, row in @placements {

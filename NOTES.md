@@ -24,6 +24,8 @@ None.
 12. Values that I've released are never saved or restored afterwards.
 13. The memory reported for my task is the least that would have held its save area throughout the
     run.
+14. The command keeps no register values for a core that no task runs on. A bank that my task has
+    left behind on one is still my task's, by rule 3, and goes when it's next loaded or dropped.
 
 ## Other rules
 - A bank changes when a write alters at least one byte. Writing the value that's already there

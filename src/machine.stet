@@ -9,8 +9,8 @@ pub type Core = Size
 pub type Task = Size
 pub type Bank = Size
 
-// One bank on one core. The bytes are left as they are when the owner gives it up.
-type Registers { bytes: List<u8>, owner: Task? = none }
+// One bank on one core.
+type Registers { bytes: List<u8> = [], owner: Task? = none }
 
 // How one task's bank has got onto cores. Its saves are counted by the save area.
 pub data Loads {
@@ -31,6 +31,10 @@ pub type Machine {
   registers: List<List<Registers>>,   // by core, and then by bank
   placements: List<List<Placement>>,  // by task, and then by bank
   areas: List<SaveArea>,              // by task
+
+  // By bank, the buffers that moving tasks have left behind. Freeing each and allocating another
+  // would make a run that's full of moves a quarter slower.
+  spares: List<List<List<u8>>>,
 }
   claim @areas.size == @placements.size
   claim every row in @registers { row.size == @bank_sizes.size }
@@ -38,6 +42,10 @@ pub type Machine {
   claim every area in @areas {
     area.bank_count() == @bank_sizes.size
       and every bank, size in @bank_sizes { area.bank_size(bank) == size }
+  }
+
+  claim @spares.size == @bank_sizes.size and every bank, buffers in @spares {
+    every buffer in buffers { buffer.size == @bank_sizes[bank] }
   }
 
   // A core only has bytes for the banks that it holds for a task.
@@ -267,10 +275,34 @@ pub spec fn Machine.left_all_but(self, before: Machine, task: Task, bank: Bank) 
   }
 }
 
-// If only one task's bank has changed, that bank's totals have changed by as much as its counts.
+// Besides this task's bank, the only one that's disturbed is the one that was in its way.
+pub spec fn Machine.only_displaced(
+  self,
+  before: Machine,
+  core: Core,
+  task: Task,
+  bank: Bank,
+) -> Bool {
+  every t in 0..@task_count() {
+    every b in 0..@bank_sizes.size {
+      (t == task and b == bank)
+        or if b == bank and before.core_of(t, b) == core {
+          @core_of(t, b) is none and @loads(t, b) == before.loads(t, b)
+        } else {
+          @left_alone(before, t, b)
+        }
+    }
+  }
+}
+
+// If only one task's counts for a bank have changed, that bank's totals have changed by as much.
 proof fn totals_follow(now: Machine, before: Machine, task: Task, bank: Bank) {
   require now.has_shape_of(before) and task < now.task_count() and bank < now.bank_sizes.size
-  require now.left_all_but(before, task, bank)
+  require every t in 0..now.task_count() {
+    t == task
+      or (now.saves(t, bank) == before.saves(t, bank)
+        and now.loads(t, bank) == before.loads(t, bank))
+  }
 
   spec is_now = now.placements[task][bank].loads
   spec was = before.placements[task][bank].loads
@@ -329,11 +361,10 @@ pub fn Machine.new(bank_sizes: [Size], cores: Size, tasks: Size) -> Machine {
 
   Machine {
     bank_sizes,
-    registers: List.filled(cores, bank_sizes.map(size => Registers {
-      bytes: List.filled(size, u8(0)),
-    })),
+    registers: List.filled(cores, List.filled(bank_sizes.size, Registers {})),
     placements: List.filled(tasks, List.filled(bank_sizes.size, Placement {})),
     areas: List.filled(tasks, SaveArea.new(bank_sizes)),
+    spares: List.filled(bank_sizes.size, []),
   }
 }
 
@@ -383,23 +414,6 @@ pub fn Machine.save(edit self, task: Task, bank: Bank) -> Effort {
   Effort {}
 }
 
-// Takes the task's bank off whichever core has it.
-fn Machine.evict(edit self, task: Task, bank: Bank) -> Effort {
-  proved require task < @task_count() and bank < @bank_sizes.size
-  claim @only_moved_state(old self)
-  claim @left_all_but(old self, task, bank) and @core_of(task, bank) is none
-  claim @kept_every_save(old self) and @tracked_every_peak(old self)
-  claim @took(old self, bank, result)
-  claim @loads(task, bank) == (old self).loads(task, bank)
-  claim every core, row in old @registers {
-    @registers[core][bank].owner == if row[bank].owner == task { none } else { row[bank].owner }
-  }
-
-  effort = @save(task, bank)
-  if @placements[task][bank].core.take() is some(core) { @registers[core][bank].owner = none }
-  effort
-}
-
 // Puts the task's bank on this core, unless it's there already.
 pub fn Machine.load(edit self, core: Core, task: Task, bank: Bank) -> Effort {
   proved require @has(core, task, bank)
@@ -407,38 +421,38 @@ pub fn Machine.load(edit self, core: Core, task: Task, bank: Bank) -> Effort {
   claim @took(old self, bank, result)
   claim @counted_every_fetch(old self, core)
   claim SaveArea.restore.calls.size == Int((old self).core_of(task, bank) != core)
-
-  // The only other bank that's disturbed is the one that was in the way.
-  claim every t in 0..@task_count() {
-    every b in 0..@bank_sizes.size {
-      (t == task and b == bank)
-        or if b == bank and (old self).core_of(t, b) == core {
-          @core_of(t, b) is none
-        } else {
-          @left_alone(old self, t, b)
-        }
-    }
-  }
+  claim @only_displaced(old self, core, task, bank)
 
   if @is_loaded(core, task, bank) { return Effort {} }
   var saves = 0
-  if @registers[core][bank].owner is some(other) { saves += @evict(other, bank).saves }
-
-  // A copy on another core has to go even if it's clean, or the task would find it there, out of
-  // date, when it moved back.
+  if @registers[core][bank].owner is some(other) { saves += @save(other, bank).saves }
   is_fetch = @is_dirty(task, bank)
-  saves += @evict(task, bank).saves
+  if is_fetch { saves += @save(task, bank).saves }
   prove @only_moved_state(old self) and @kept_every_save(old self)
-  prove @tracked_every_peak(old self)
+  prove @tracked_every_peak(old self) and @took(old self, bank, Effort { saves })
   Effort { ..@restore(core, task, bank, is_fetch), saves }
 }
 
+// Replaces whatever this core holds in the bank with the task's values. Neither may be dirty.
 fn Machine.restore(edit self, core: Core, task: Task, bank: Bank, is_fetch: Bool) -> Effort {
-  proved require @has(core, task, bank)
-  proved require @registers[core][bank].owner is none and @placements[task][bank].core is none
+  proved require @has(core, task, bank) and not @is_loaded(core, task, bank)
+  proved require not @is_dirty(task, bank)
+  proved require if @registers[core][bank].owner is some(other) { not @is_dirty(other, bank) }
   claim @only_moved_state(old self) and @is_loaded(core, task, bank)
   claim @took(old self, bank, result)
-  claim @left_all_but(old self, task, bank) and @areas == old @areas
+  claim @only_displaced(old self, core, task, bank) and @areas == old @areas
+
+  in_the_way = @registers[core][bank].owner
+  if in_the_way is some(other) { @placements[other][bank].core = none }
+
+  // A copy on another core has to go even if it's clean, or the task would find it there, out of
+  // date, when it moved back.
+  if @placements[task][bank].core is some(previous) {
+    left = replace(edit @registers[previous][bank], Registers {})
+    if in_the_way is none { @registers[core][bank] = left } else { @spares[bank].push(left.bytes) }
+  } else if in_the_way is none {
+    @registers[core][bank].bytes = @spares[bank].pop() else List.filled(@bank_sizes[bank], u8(0))
+  }
 
   edit held = @registers[core][bank]
   edit placement = @placements[task][bank]
@@ -508,7 +522,7 @@ pub fn Machine.discard(edit self, task: Task, bank: Bank) {
 
   edit placement = @placements[task][bank]
   placement.is_dirty = false
-  if placement.core.take() is some(core) { @registers[core][bank].owner = none }
+  if placement.core.take() is some(core) { @registers[core][bank] = Registers {} }
 }
 
 // Nothing was saved or turned dirty, and every other task has the values it had before.

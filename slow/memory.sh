@@ -26,4 +26,20 @@ awk 'BEGIN {
   print "end"
 }' | measure 'cores that a task has passed through' || status=1
 
+# Prints 20,000 tasks that start on core 0 and have this script.
+short_tasks() {
+  awk -v cores="$1" -v script="$2" 'BEGIN {
+    print "cores " cores "\nbank za 256 x 2048"
+    gsub(", ", "\n", script)
+    for (task = 0; task < 20000; task++) print "task t" task " on 0\n" script "\nend"
+  }'
+}
+
+for script in 'write za all' 'write za all, release za' 'read za 255'; do
+  short_tasks 1 "$script" | measure "$script" || status=1
+done
+
+script='write za all, move 1, read za 0'
+short_tasks 2 "$script" | measure "$script" || status=1
+
 exit $status

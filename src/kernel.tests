@@ -91,3 +91,12 @@ test "a release neither counts as a use, nor forgets the earlier ones" {
   kernel.switch_in(0, ann)
   expect kernel.machine.is_loaded(0, ann, vec) == is_loaded_early
 }
+
+test "a task's exit empties its save area, and leaves its memory as it was" {
+  var kernel = kernel_with(each(Policy.all))
+  kernel.stint(0, ann, 7)
+  kernel.stint(0, bo, 99)
+  kernel.switch_in(each(0, 1), ann)
+  kernel.exit(ann)
+  expect kernel.machine.area_size(ann) == 0 and kernel.machine.memory(ann) == 1
+}

@@ -23,6 +23,11 @@ pub spec fn Checker.last_written(self, task: Int, bank: Int, at: Int) -> u8 {
   bytes.get(at) else 0
 }
 
+pub spec fn Checker.keeps_nothing_of(self, task: Int) -> Bool {
+  banks = @written.get(task) else return true
+  every bytes in banks { bytes.size == 0 }
+}
+
 // Each task that hasn't exited has exactly the values that it last wrote.
 pub spec fn Checker.agrees_with(self, kernel: Kernel) -> Bool {
   every task, stage in kernel.stages {

@@ -38,6 +38,9 @@ pub type Kernel {
     }
   }
 
+  claim every task, stage in @stages {
+    if stage is :exited { @machine.keeps_nothing_of(task) }
+  }
   claim is_paid_up(@ledger, @machine, @tasks)
 
   claim every method { @ledger.has_terms_of(old @ledger) }

@@ -525,6 +525,13 @@ pub fn Machine.discard(edit self, task: Task, bank: Bank) {
   if placement.core.take() is some(core) { @registers[core][bank] = Registers {} }
 }
 
+// None of the task's banks is on a core or in its save area.
+pub spec fn Machine.keeps_nothing_of(self, task: Int) -> Bool {
+  every bank in 0..@bank_sizes.size {
+    @core_of(task, bank) is none and not @areas[task].holds(bank)
+  }
+}
+
 // Nothing was saved or turned dirty, and every other task has the values it had before.
 pub spec fn Machine.only_discarded(self, before: Machine, task: Int) -> Bool {
   @has_shape_of(before) and every t in 0..@task_count() {

@@ -29,6 +29,9 @@ type Scheduler {
   moves: Int = 0,
 }
   claim @checker.agrees_with(@kernel)
+  claim every task, stage in @kernel.stages {
+    if stage is :exited { @checker.keeps_nothing_of(task) }
+  }
   claim every method { succeeds and @kernel.policy == old @kernel.policy }
   claim every method { succeeds and @kernel.ledger.has_terms_of(old @kernel.ledger) }
   claim every method {

@@ -26,6 +26,7 @@ None.
     run.
 14. The command keeps no register values for a core that no task runs on. A bank that my task has
     left behind on one is still my task's, by rule 3, and goes when it's next loaded or dropped.
+15. The command keeps no register values for a task that has finished.
 
 ## Other rules
 - A bank changes when a write alters at least one byte. Writing the value that's already there

@@ -76,10 +76,11 @@ A run of 1,024 tasks on 64 cores, with 7 million switches, takes about 4 seconds
 with the instructions that are run and the switches, and not with the length of a `work` that nobody
 waits for.
 
-The command keeps no register values for a core that no task runs on, apart from banks that a task
-has left there and may still fetch. An idle core takes about 600 bytes, and 120 more for each bank,
-so 100,000 of them with one bank take 70 MB. No size limit is set, and the command's memory doesn't
-grow with the number of stints.
+The command keeps no register values for a task that has finished. Nor does it for a core that no
+task runs on, apart from the banks that unfinished tasks have left there. 20,000 tasks that fill a
+bank of 64 KB one after another take 60 MB. An idle core takes about 600 bytes, and 120 more for
+each bank, so 100,000 of them with one bank take 70 MB. No size limit is set, and the command's
+memory doesn't grow with the number of stints.
 
 ## Releasing a bank
 `release vec` says that the task has finished with that bank, as a compiler does at the end of a

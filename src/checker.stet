@@ -10,7 +10,7 @@ pub data WrongValue { task: Task, core: Core, bank: Bank, register: Int }
 pub type Checker {
   pub readonly register_bytes: List<Size>,  // by bank
   written: List<List<List<u8>>>,  // by task and bank, as far as the last register that was used
-  seen: List<u8>,  // room for the result of any read
+  seen: List<u8>,  // room for the result of a read
   rng: random.Rng,
   pub readonly reads: Int,
 }
@@ -47,11 +47,10 @@ pub fn Checker.new(workload: Workload) -> Checker {
     }
   }
 
-  largest_bank = workload.banks.map(bank => bank.size_in_bytes()).max() else 0
   Checker {
     register_bytes: workload.banks.map(bank => bank.register_bytes),
     written: List.filled(workload.tasks.size, List.filled(workload.banks.size, List<u8>())),
-    seen: List.filled(largest_bank, u8(0)),
+    seen: [],
     rng: random.new(0),
     reads: 0,
   }
@@ -126,6 +125,19 @@ pub fn Checker.release(edit self, edit kernel: Kernel, core: Core, task: Task, b
   kernel.release(core, task, bank)
 }
 
+pub fn Checker.exit(edit self, edit kernel: Kernel, task: Task) {
+  proved require kernel.stages.get(task) is some(:running(_))
+  claim kernel.stages == (old kernel.stages).with_item_at(task, :exited)
+  claim kernel.machine.only_discarded(old kernel.machine, task)
+  claim @register_bytes == old @register_bytes
+  claim if (old self).agrees_with(old kernel) { @agrees_with(kernel) }
+  claim @keeps_nothing_of(task) and @seen.size == 0
+
+  @written[task] = []
+  @seen = []
+  kernel.exit(task)
+}
+
 pub fn Checker.read(edit self, edit kernel: Kernel, core: Core, task: Task, span: Span) {
   proved require kernel.is_at(task, :running(core))
   claim kernel.stages == old kernel.stages and kernel.machine.has_shape_of(old kernel.machine)
@@ -144,6 +156,7 @@ pub fn Checker.read(edit self, edit kernel: Kernel, core: Core, task: Task, span
   edit bank = @written[task][span.bank]
   bank.grow_to(span.end, 0)
   expected = bank[span.start..span.end]
+  @seen.grow_to(expected.size, 0)
   edit seen = @seen[..expected.size]
   kernel.read(core, task, span.bank, span.start, edit seen)
   @reads += 1

@@ -48,7 +48,7 @@ pub type Kernel {
     @policy == old @policy and @machine.counted_every_load(old @machine)
   }
   claim every method except [switch_in, switch_out, exit] { @stages == old @stages }
-  claim every method except [release] { @machine.kept_every_save(old @machine) }
+  claim every method except [release, exit] { @machine.kept_every_save(old @machine) }
   claim every method { @machine.tracked_every_peak(old @machine) }
   claim every method except [touch, read, write] { @took_no_trap(old self) }
 
@@ -181,7 +181,7 @@ pub fn Kernel.exit(edit self, task: Task) {
   claim @machine.only_discarded(old @machine, task)
 
   @stages = proof_only(@stages.with_item_at(task, :exited))
-  for bank in 0..@machine.bank_sizes.size { @machine.discard(task, bank) }
+  @machine.exit(task)
 }
 
 // This isn't a use of the bank, so it never traps, and leaves the task's habits as they are.

@@ -88,8 +88,8 @@ pub type Machine {
   claim every pub method { @counted_every_load(old self) }
   claim every pub method except [load] { SaveArea.restore never called }
 
-  // Only a save gives a bank room, and only a release takes it away.
-  claim every pub method except [release] { @kept_every_save(old self) }
+  // Only a save gives a bank room, and only a release or an exit takes it away.
+  claim every pub method except [release, exit] { @kept_every_save(old self) }
 
   // A task's memory starts at 0, and only ever grows to what its save area takes. So it's the least
   // that would have held that area all along.
@@ -513,8 +513,25 @@ pub fn Machine.release(edit self, core: Core, task: Task, bank: Bank) {
   @areas[task].release(bank)
 }
 
+// Drops all of the task's values, wherever they are, without saving them.
+pub fn Machine.exit(edit self, task: Task) {
+  proved require task < @task_count()
+  claim @only_discarded(old self, task) and @keeps_nothing_of(task)
+  claim @took(old self, 0, Effort {})
+  claim every t in 0..@task_count() {
+    every b in 0..@bank_sizes.size { t == task or @left_alone(old self, t, b) }
+  }
+
+  // A spare buffer could still have this task's values in it.
+  claim every buffers in @spares { buffers.size == 0 }
+
+  for bank in 0..@bank_sizes.size { @discard(task, bank) }
+  for edit buffers in @spares { buffers.clear() }
+  @areas[task].release_all()
+}
+
 // Takes the task's bank off whichever core has it, without saving it.
-pub fn Machine.discard(edit self, task: Task, bank: Bank) {
+fn Machine.discard(edit self, task: Task, bank: Bank) {
   proved require task < @task_count() and bank < @bank_sizes.size
   claim @only_discarded(old self, task) and @left_all_but(old self, task, bank)
   claim @took(old self, bank, Effort {})

@@ -51,7 +51,7 @@ test "a bank is only saved again once a write has changed it" {
 
 test "a finished task's values are neither saved nor seen" {
   var machine = after_ann_writes()
-  machine.discard(ann, vec)
+  machine.exit(ann)
   _ = machine.load(0, bo, vec)
   expect machine.read(0, vec) == [0, 0] and machine.saves(ann, vec) == 0
 }

@@ -68,7 +68,7 @@ fn introduction(workload: Workload, run: FinishedRun) -> Text {
   tasks = workload.tasks.size.with_noun("task", "tasks")
   cores = workload.cores.with_noun("core", "cores")
   switches = run.switches.with_noun("switch", "switches")
-  unpacked = workload.banks.sum(bank => bank.size_in_bytes())
+  unpacked = workload.banks.sum(bank => i128(bank.size_in_bytes())).text()
   """
     Ran {tasks} on {cores}, with {switches} and {run.moves.with_noun("move", "moves")}.
     Checked {run.reads.with_noun("read", "reads")} under each policy, and found no wrong value.

@@ -20,3 +20,11 @@ test "3 bytes in 20 switches are printed as 0.2 each" {
 }
 
 expect per_switch(100_000_000_000_000_000_001, 4) == "25000000000000000000.3"
+
+// Lazy never loads a bank that nobody uses, so such a run takes no memory for it.
+test "the unpacked size is exact even if it's more than an Int holds" {
+  banks = List.filled_by(1 << 15, bank => "bank b{bank} {1 << 48} x 8\n").join("")
+  workload = parser.parse(banks + "task a\nend")
+  expect introduction(workload, scheduler.run(workload, :lazy))
+    .contains("would be 9,223,372,036,854,775,808.")
+}

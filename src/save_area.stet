@@ -117,6 +117,17 @@ pub fn SaveArea.release(edit self, bank: Size) {
   }
 }
 
+// Releases every bank, and frees the bytes. The saves and the peak stay counted.
+pub fn SaveArea.release_all(edit self) {
+  claim @bank_count() == (old self).bank_count() and @size_in_bytes() == 0
+  claim every b in 0..@bank_count() {
+    @bank_size(b) == (old self).bank_size(b) and @saves(b) == (old self).saves(b) and not @holds(b)
+  }
+
+  @bytes = []
+  for edit slot in @slots { slot.offset = none }
+}
+
 // Copies the saved bank into the registers. If there's none, zeroes them and returns false.
 pub fn SaveArea.restore(self, bank: Size, edit registers: [u8]) -> Bool {
   proved require bank < @bank_count() and registers.size == @bank_size(bank)

@@ -280,7 +280,7 @@ fn Scheduler.execute(edit self, now: Event, task: Task, workload: Workload) -> E
       ends_turn = true
     }
     :exit => {
-      @kernel.exit(task)
+      @checker.exit(edit @kernel, task)
       @cores[core].running = none
       ends_turn = true
     }

@@ -96,3 +96,15 @@ test switches_if_a_moves_at {
   999_999_999_999   => 4
   1_000_000_000_000 => 3
 }
+
+// Now and then, the value that task a makes up is the 7 that it writes next.
+fn saved_for_a(also_in_b: Str) -> Int {
+  source = "bank p 1 x 8;bank q 1 x 64;"
+    + "task a;repeat 10000;write p 0 1;write p 0;yield;write p 0 7;yield;end;end;"
+    + "task b;repeat 20000;read p 0;{also_in_b};yield;end;end"
+  Cost.of_task(run(parser.parse(source.replace(";", "\n")), :lazy).kernel, 0).bytes_saved
+}
+
+test "another task's writes don't change a task's saves" {
+  expect saved_for_a("write q 0") == saved_for_a("")
+}

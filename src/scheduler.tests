@@ -1,6 +1,7 @@
 import ./cost { Cost }
 import ./model { random_plan }
 import ./parser
+import ./workload { Script }
 
 // The switches, moves and reads. Lines are separated by semicolons here.
 fn counts(source: Str) -> (Int, Int, Int) {
@@ -107,4 +108,28 @@ fn saved_for_a(also_in_b: Str) -> Int {
 
 test "another task's writes don't change a task's saves" {
   expect saved_for_a("write q 0") == saved_for_a("")
+}
+
+// The whole bank as it is after each of the task's writes.
+fn values_written(workload: Workload, policy: Policy, task: Task) -> List<List<u8>> {
+  var scheduler = Scheduler.new(workload, policy), values = List<List<u8>>()
+  while scheduler.agenda.first() is some(now) {
+    next = scheduler.tasks[task].next
+    scheduler.step(now, workload)
+    if scheduler.tasks[task].next == next + 1
+        and workload.tasks[task].code[next] is :write(span, _) {
+      values.push(scheduler.kernel.machine.read(now.core, span.bank))
+    }
+  }
+
+  values
+}
+
+test "a task writes the same values among others as alone, under any name and policy" (seed: u32) {
+  together = parser.parse(random_plan(seed).source())
+  policy = each(Policy.all)
+  for task, script in together.tasks {
+    alone = Workload { ..together, tasks: [Script { ..script, name: "alone", first_core: 0 }] }
+    expect values_written(together, policy, task) == values_written(alone, :lazy, 0)
+  }
 }

@@ -1,7 +1,9 @@
 # Notes
 
 ## Open questions
-None.
+- Should a task's name count as part of its script, for the values that it makes up? Today it
+  doesn't, so renaming a task changes no figure. But then tasks often hold the same values, and the
+  run's own check couldn't see one of those read the other's. That they never do is proved.
 
 ## Rules that must always hold
 1. Under every policy, my task reads exactly the values it last wrote, or zeros if it wrote none.
@@ -27,6 +29,7 @@ None.
 14. The command keeps no register values for a core that no task runs on. A bank that my task has
     left behind on one is still my task's, by rule 3, and goes when it's next loaded or dropped.
 15. The command keeps no register values for a task that has finished.
+16. Whether my task's write changes a bank never depends on another task.
 
 ## Other rules
 - A bank changes when a write alters at least one byte. Writing the value that's already there
@@ -40,8 +43,8 @@ None.
   that usually moves is saved as soon as it stops.
 - When a stint ends, a bank that the task left dirty on another core stays there until it's needed.
 - State gets from one core to another through the task's save area, so a fetch moves the bank twice.
-- A made-up value may by chance be the one that the script writes next. That write then changes
-  nothing, and causes no save.
+- Made-up values don't depend on a task's name or its place in the workload, so two tasks with the
+  same script make up the same ones.
 - A workload's size isn't limited. A system that grants more memory than it has may kill a very
   large run, which then can't exit with 102.
 - Each time a task is switched in counts as a switch, including its first.

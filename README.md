@@ -72,6 +72,11 @@ Cores, tasks and registers are numbered from 0. Each core takes its tasks in tur
 in lockstep. A `read`, `write`, `release`, `yield` or `move` takes one tick, as does a task's exit.
 Saving and loading take none, so every policy gets the same schedule. NOTES.md has the finer rules.
 
+The values that a task makes up depend on its own script alone, and always change the bank. But
+beware of narrow registers: a made-up value may by chance equal the next one that the script gives.
+That write then changes nothing, and may spare a save. In an 8-bit register it happens about one
+time in 256, so give every value there if you need figures that don't depend on chance.
+
 A run of 1,024 tasks on 64 cores, with 7 million switches, takes about 4 seconds. The time grows
 with the instructions that are run and the switches, and not with the length of a `work` that nobody
 waits for.
@@ -154,12 +159,14 @@ before the report is laid out. They don't say that a run finishes, or that it ne
 - When a task runs a `read`, `write` or `release`, it's carried out once, on that task's core and on
   the registers that it names.
 - A task runs on one core at a time, and never after its exit.
+- Once a task has exited, none of its values are kept: on a core, in its save area or in the record
+  that reads are checked against. A core has no bytes for a bank that it isn't holding for a task.
 
 **Proved of costs**
 - A bank is only saved if a write has changed one of its bytes since its last save or release, or
   since the start if it has had neither.
-- A task's save area has room for exactly the banks that have been saved in it and not released
-  since. A bank that its script never writes takes none.
+- Until a task exits, its save area has room for exactly the banks that have been saved in it and
+  not released since. A bank that its script never writes is never saved, and takes none.
 - A task's memory is the most room that its save area ever took at once, and so the least that would
   have held it throughout the run. The run's memory is the sum of its tasks'. A bank's memory is its
   size, once for each task that ever saved it.
@@ -189,11 +196,13 @@ The last two take each stint's wait as given. That a cycle goes to the right tas
 stint is only tested, and each task's cycles, `worst`, `late` and the verdict all depend on it.
 
 **Checked as it runs.** Every read is still compared with a separate record of what that task wrote,
-though it's proved that they never differ. Indexes and sums that aren't proved safe are checked too,
-and a failure there ends the run.
+though it's proved that they never differ. Tasks may make up the same values as each other, so
+only the proof rules out a mix-up between those. Indexes and sums that aren't proved safe are
+checked too, and a failure there ends the run.
 
 **Only tested**
-- Reading a workload, which includes turning register numbers into bytes.
+- Reading a workload, which includes its comments, and turning register numbers into bytes.
+- That the values a task makes up, and so whether its writes change a bank, depend on no other task.
 - That a task runs its script in order and to its end, with no instruction skipped or run too often.
 - The schedule: whose turn it is, how many ticks each instruction takes, when a move arrives, the
   count of moves, and that every policy gets the same schedule.
@@ -201,6 +210,8 @@ and a failure there ends the run.
 - Whether a cycle is switching or trapping.
 - That prices and limits leave the rest of the report as it is.
 - The `moved` column, printing each figure in its place, the options and the exit codes.
+
+slow/memory.sh, which is run by hand, measures that dropped values really give their memory back.
 
 The whole printed report is compared with a slow, independent model's, on random workloads that use
 every kind of line. In those, a bank of registers narrower than 64 bits gets either given values or

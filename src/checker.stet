@@ -11,7 +11,7 @@ pub type Checker {
   pub readonly register_bytes: List<Size>,  // by bank
   written: List<List<List<u8>>>,  // by task and bank, as far as the last register that was used
   seen: List<u8>,  // room for the result of a read
-  rng: random.Rng,
+  rngs: List<random.Rng>,  // by task
   pub readonly reads: Int,
 }
 
@@ -51,7 +51,8 @@ pub fn Checker.new(workload: Workload) -> Checker {
     register_bytes: workload.banks.map(bank => bank.register_bytes),
     written: List.filled(workload.tasks.size, List.filled(workload.banks.size, List<u8>())),
     seen: [],
-    rng: random.new(0),
+    // A task's number would be no good as its seed, since that depends on the tasks above it.
+    rngs: List.filled(workload.tasks.size, random.new(0)),
     reads: 0,
   }
 }
@@ -109,7 +110,7 @@ pub fn Checker.write(
   if value is some(given) {
     fill_registers(edit bytes, @register_bytes[span.bank], given)
   } else {
-    make_up(edit bytes, @rng.next())
+    make_up(edit bytes, @rngs[task].next())
   }
 
   kernel.write(core, task, span.bank, span.start, bytes)

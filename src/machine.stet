@@ -517,7 +517,7 @@ pub fn Machine.release(edit self, core: Core, task: Task, bank: Bank) {
 pub fn Machine.exit(edit self, task: Task) {
   proved require task < @task_count()
   claim @only_discarded(old self, task) and @keeps_nothing_of(task)
-  claim @took(old self, 0, Effort {})
+  claim @took(old self, 0, Effort {})  // No bank's counts have grown.
   claim every t in 0..@task_count() {
     every b in 0..@bank_sizes.size { t == task or @left_alone(old self, t, b) }
   }

@@ -3,7 +3,7 @@
 ## Open questions
 - Should a task's name count as part of its script, for the values that it makes up? Today it
   doesn't, so renaming a task changes no figure. But then tasks often hold the same values, and the
-  run's own check couldn't see one of those read the other's. That they never do is proved.
+  run's own check couldn't see one of those read the other's.
 
 ## Rules that must always hold
 1. Under every policy, my task reads exactly the values it last wrote, or zeros if it wrote none.

@@ -96,6 +96,7 @@ stretch of vector code. It takes a bank that's declared above, and no registers.
 - The bank is then like one that the task never touched. It reads as zeros, takes no room in the
   save area, and has nothing to save until a write changes it. Until it's next saved, loading it
   counts and costs as zeroing.
+- The room that the bank took before still counts toward the task's `memory`, which is a peak.
 - If the task's core holds the bank for it, it goes on doing so, and using it again there takes no
   trap. Otherwise nothing is loaded, and no other core holds it for the task any longer.
 - For adaptive, a release isn't a use of the bank, and earlier uses are still remembered.
@@ -211,7 +212,7 @@ checked too, and a failure there ends the run.
 - That prices and limits leave the rest of the report as it is.
 - The `moved` column, printing each figure in its place, the options and the exit codes.
 
-slow/memory.sh, which is run by hand, measures that dropped values really give their memory back.
+slow/memory.sh, which is run by hand, measures the command with many finished tasks or idle cores.
 
 The whole printed report is compared with a slow, independent model's, on random workloads that use
 every kind of line. In those, a bank of registers narrower than 64 bits gets either given values or

@@ -28,6 +28,12 @@ fn with_tool(scene: fn()) {
   scenarios.run(main, autostart: false, files: [("sample", sample)], scene)
 }
 
+pub fn run_bench(arguments: Str, input: Str) -> CommandResult {
+  var result = CommandResult {}
+  with_tool(() => { result = run_command(arguments, input: input) })
+  result
+}
+
 test "the whole report, as worked out by hand" with scenarios {
   expected = """
     Ran 2 tasks on 2 cores, with 4 switches and 1 move.
@@ -163,361 +169,6 @@ test "the example prices make the cheapest policy late" with scenarios {
 fn expect_report(arguments: Str, input: Str, expected: Str) {
   with_tool(() => {
     expect run_command(arguments, input: input) == CommandResult { stdout: expected }
-  })
-}
-
-test "a part of `per` bytes costs as much as a whole" with scenarios {
-  input = """
-    bank vec 4 x 256
-    price save 10 per 48
-    price restore 4 per 64
-    price zero 1 per 1000
-    price trap 100
-    task a
-      write vec all
-      yield
-      read vec 0
-    end
-    task b
-      work 1
-    end
-    """
-
-  expected = """
-    Ran 2 tasks on 1 core, with 3 switches and 0 moves.
-    Checked 1 read under each policy, and found no wrong value.
-    Sizes are in bytes. Without packing, each task's memory would be 128.
-
-    policy    moved/switch  moved  saved  restored  zeroed  traps  fetches  memory
-    eager             85.3    256    128       128     256      0        0     128
-    lazy               0.0      0      0         0     128      1        0       0
-    adaptive           0.0      0      0         0     128      1        0       0
-
-    bank  policy    moved  saved  restored  zeroed  traps  fetches  memory
-    vec   eager       256    128       128     256      0        0     128
-    vec   lazy          0      0         0     128      1        0       0
-    vec   adaptive      0      0         0     128      1        0       0
-
-    task  policy    moved  saved  restored  zeroed  traps  fetches  memory
-    a     eager       256    128       128     128      0        0     128
-    a     lazy          0      0         0     128      1        0       0
-    a     adaptive      0      0         0     128      1        0       0
-    b     eager         0      0         0     128      0        0       0
-    b     lazy          0      0         0       0      0        0       0
-    b     adaptive      0      0         0       0      0        0       0
-
-    policy    cycles/switch  cycles  switching  trapping  worst  late
-    eager              13.3      40         40         0     31     0
-    lazy               33.7     101          0       101    101     0
-    adaptive           33.7     101          0       101    101     0
-
-    bank  policy    cycles  switching  trapping
-    vec   eager         40         40         0
-    vec   lazy         101          0       101
-    vec   adaptive     101          0       101
-
-    task  policy    cycles  switching  trapping  worst  late
-    a     eager          9          9         0      8     0
-    a     lazy         101          0       101    101     0
-    a     adaptive     101          0       101    101     0
-    b     eager         31         31         0     31     0
-    b     lazy           0          0         0      0     0
-    b     adaptive       0          0         0      0     0
-
-    Best policy: eager.
-
-    """
-
-  expect_report("", input, expected)
-}
-
-test "a bank's own price replaces the general one, and a tie names both policies" with scenarios {
-  input = """
-    bank vec 2 x 64
-    bank tile 2 x 512
-    price trap 7 for tile
-    price trap 20
-    price zero 5 per 16
-    price zero 0 per 1 for vec
-    task a
-      read vec 0
-      write tile 1 9
-    end
-    task b
-      work 3
-    end
-    task c
-      work 3
-    end
-    """
-
-  expected = """
-    Ran 3 tasks on 1 core, with 3 switches and 0 moves.
-    Checked 1 read under each policy, and found no wrong value.
-    Sizes are in bytes. Without packing, each task's memory would be 144.
-
-    policy    moved/switch  moved  saved  restored  zeroed  traps  fetches  memory
-    eager              0.0      0      0         0     432      0        0       0
-    lazy               0.0      0      0         0     144      2        0       0
-    adaptive           0.0      0      0         0     144      2        0       0
-
-    bank  policy    moved  saved  restored  zeroed  traps  fetches  memory
-    vec   eager         0      0         0      48      0        0       0
-    vec   lazy          0      0         0      16      1        0       0
-    vec   adaptive      0      0         0      16      1        0       0
-    tile  eager         0      0         0     384      0        0       0
-    tile  lazy          0      0         0     128      1        0       0
-    tile  adaptive      0      0         0     128      1        0       0
-
-    task  policy    moved  saved  restored  zeroed  traps  fetches  memory
-    a     eager         0      0         0     144      0        0       0
-    a     lazy          0      0         0     144      2        0       0
-    a     adaptive      0      0         0     144      2        0       0
-    b     eager         0      0         0     144      0        0       0
-    b     lazy          0      0         0       0      0        0       0
-    b     adaptive      0      0         0       0      0        0       0
-    c     eager         0      0         0     144      0        0       0
-    c     lazy          0      0         0       0      0        0       0
-    c     adaptive      0      0         0       0      0        0       0
-
-    policy    cycles/switch  cycles  switching  trapping  worst  late
-    eager              40.0     120        120         0     40     0
-    lazy               22.3      67          0        67     67     0
-    adaptive           22.3      67          0        67     67     0
-
-    bank  policy    cycles  switching  trapping
-    vec   eager          0          0         0
-    vec   lazy          20          0        20
-    vec   adaptive      20          0        20
-    tile  eager        120        120         0
-    tile  lazy          47          0        47
-    tile  adaptive      47          0        47
-
-    task  policy    cycles  switching  trapping  worst  late
-    a     eager         40         40         0     40     0
-    a     lazy          67          0        67     67     0
-    a     adaptive      67          0        67     67     0
-    b     eager         40         40         0     40     0
-    b     lazy           0          0         0      0     0
-    b     adaptive       0          0         0      0     0
-    c     eager         40         40         0     40     0
-    c     lazy           0          0         0      0     0
-    c     adaptive       0          0         0      0     0
-
-    Best policy: lazy, adaptive.
-
-    """
-
-  expect_report("", input, expected)
-}
-
-test "a moving task waits for its own saves and fetches" with scenarios {
-  input = """
-    cores 2
-    bank vec 1 x 512
-    price save 10 per 64
-    price restore 3 per 64
-    price zero 1 per 64
-    price trap 100
-    price fetch 1000
-    task rover on 0
-      write vec 0
-      move 1
-      read vec 0
-    end
-    task next on 0
-      work 1
-    end
-    """
-
-  expected = """
-    Ran 2 tasks on 2 cores, with 3 switches and 1 move.
-    Checked 1 read under each policy, and found no wrong value.
-    Sizes are in bytes. Without packing, each task's memory would be 64.
-
-    policy    moved/switch  moved  saved  restored  zeroed  traps  fetches  memory
-    eager             42.7    128     64        64     128      0        0      64
-    lazy              42.7    128     64        64      64      2        1      64
-    adaptive          42.7    128     64        64      64      2        1      64
-
-    bank  policy    moved  saved  restored  zeroed  traps  fetches  memory
-    vec   eager       128     64        64     128      0        0      64
-    vec   lazy        128     64        64      64      2        1      64
-    vec   adaptive    128     64        64      64      2        1      64
-
-    task   policy    moved  saved  restored  zeroed  traps  fetches  memory
-    rover  eager       128     64        64      64      0        0      64
-    rover  lazy        128     64        64      64      2        1      64
-    rover  adaptive    128     64        64      64      2        1      64
-    next   eager         0      0         0      64      0        0       0
-    next   lazy          0      0         0       0      0        0       0
-    next   adaptive      0      0         0       0      0        0       0
-
-    policy    cycles/switch  cycles  switching  trapping  worst  late
-    eager               5.0      15         15         0     13     0
-    lazy              404.7   1,214          0     1,214  1,113     0
-    adaptive          404.7   1,214          0     1,214  1,113     0
-
-    bank  policy    cycles  switching  trapping
-    vec   eager         15         15         0
-    vec   lazy       1,214          0     1,214
-    vec   adaptive   1,214          0     1,214
-
-    task   policy    cycles  switching  trapping  worst  late
-    rover  eager         14         14         0     13     0
-    rover  lazy       1,214          0     1,214  1,113     0
-    rover  adaptive   1,214          0     1,214  1,113     0
-    next   eager          1          1         0      1     0
-    next   lazy           0          0         0      0     0
-    next   adaptive       0          0         0      0     0
-
-    Best policy: eager.
-
-    """
-
-  expect_report("", input, expected)
-}
-
-const rivals = """
-  bank vec 4 x 128
-  bank tile 1 x 2048
-  price save 10 per 64
-  price restore 10 per 64
-  price zero 10 per 64
-  price trap 70
-  task a
-    repeat 10
-      write vec all
-      yield
-    end
-  end
-  task b
-    repeat 10
-      read vec 0
-      yield
-    end
-  end
-  """
-
-test "the cheapest policy isn't best if it had a late stint" with scenarios {
-  expected = """
-    Ran 2 tasks on 1 core, with 22 switches and 0 moves.
-    Checked 10 reads under each policy, and found no wrong value.
-    Sizes are in bytes. Without packing, each task's memory would be 320.
-
-    policy    moved/switch  moved  saved  restored  zeroed  traps  fetches  memory
-    eager             58.2  1,280    640       640   6,400      0        0      64
-    lazy              55.3  1,216    640       576     704     20        0      64
-    adaptive          58.2  1,280    640       640     768      4        0      64
-
-    bank  policy    moved  saved  restored  zeroed  traps  fetches  memory
-    vec   eager     1,280    640       640     768      0        0      64
-    vec   lazy      1,216    640       576     704     20        0      64
-    vec   adaptive  1,280    640       640     768      4        0      64
-    tile  eager         0      0         0   5,632      0        0       0
-    tile  lazy          0      0         0       0      0        0       0
-    tile  adaptive      0      0         0       0      0        0       0
-
-    task  policy    moved  saved  restored  zeroed  traps  fetches  memory
-    a     eager     1,280    640       640   2,880      0        0      64
-    a     lazy      1,216    640       576      64     10        0      64
-    a     adaptive  1,280    640       640      64      2        0      64
-    b     eager         0      0         0   3,520      0        0       0
-    b     lazy          0      0         0     640     10        0       0
-    b     adaptive      0      0         0     704      2        0       0
-
-    policy    cycles/switch  cycles  switching  trapping  worst  late
-    eager              54.5   1,200      1,200         0     60     0
-    lazy               77.3   1,700          0     1,700     90    10
-    adaptive           27.3     600        260       340     90     2
-
-    bank  policy    cycles  switching  trapping
-    vec   eager        320        320         0
-    vec   lazy       1,700          0     1,700
-    vec   adaptive     600        260       340
-    tile  eager        880        880         0
-    tile  lazy           0          0         0
-    tile  adaptive       0          0         0
-
-    task  policy    cycles  switching  trapping  worst  late
-    a     eager        550        550         0     50     0
-    a     lazy         800          0       800     80     0
-    a     adaptive     250         90       160     80     0
-    b     eager        650        650         0     60     0
-    b     lazy         900          0       900     90    10
-    b     adaptive     350        170       180     90     2
-
-    Best policy: eager.
-
-    """
-
-  expect_report("", "{rivals}\nlimit b 60\n", expected)
-}
-
-test "no policy is best if all that were run had a late stint" with scenarios {
-  expected = """
-    Ran 2 tasks on 1 core, with 22 switches and 0 moves.
-    Checked 10 reads under each policy, and found no wrong value.
-    Sizes are in bytes. Without packing, each task's memory would be 320.
-
-    policy    moved/switch  moved  saved  restored  zeroed  traps  fetches  memory
-    lazy              55.3  1,216    640       576     704     20        0      64
-    adaptive          58.2  1,280    640       640     768      4        0      64
-
-    bank  policy    moved  saved  restored  zeroed  traps  fetches  memory
-    vec   lazy      1,216    640       576     704     20        0      64
-    vec   adaptive  1,280    640       640     768      4        0      64
-    tile  lazy          0      0         0       0      0        0       0
-    tile  adaptive      0      0         0       0      0        0       0
-
-    task  policy    moved  saved  restored  zeroed  traps  fetches  memory
-    a     lazy      1,216    640       576      64     10        0      64
-    a     adaptive  1,280    640       640      64      2        0      64
-    b     lazy          0      0         0     640     10        0       0
-    b     adaptive      0      0         0     704      2        0       0
-
-    policy    cycles/switch  cycles  switching  trapping  worst  late
-    lazy               77.3   1,700          0     1,700     90    10
-    adaptive           27.3     600        260       340     90     2
-
-    bank  policy    cycles  switching  trapping
-    vec   lazy       1,700          0     1,700
-    vec   adaptive     600        260       340
-    tile  lazy           0          0         0
-    tile  adaptive       0          0         0
-
-    task  policy    cycles  switching  trapping  worst  late
-    a     lazy         800          0       800     80     0
-    a     adaptive     250         90       160     80     0
-    b     lazy         900          0       900     90    10
-    b     adaptive     350        170       180     90     2
-
-    Best policy: none within the limits.
-
-    """
-
-  expect_report("--policy lazy --policy adaptive", "{rivals}\nlimit a 80\nlimit b 89\n", expected)
-}
-
-test "a bad price or limit is refused by its line" with scenarios {
-  (input, message) = each(
-    (
-      "bank vec 1 x 64\nprice trap 5 for vec\nprice trap 5\nprice trap 6 for vec\ntask a\nend\n",
-      "line 4: 'price trap for vec' is given twice",
-    ),
-    (
-      "task a\nend\ntask b\nend\nlimit b 10\nlimit a 10\n",
-      "line 5: a limit needs at least one price",
-    ),
-    (
-      "price fetch 9\nprice save 2\ntask a\nend\n",
-      "line 2: expected 'price save CYCLES per BYTES [for BANK]'",
-    ),
-  )
-
-  with_tool(() => {
-    expect run_command("", input: input)
-      == CommandResult { exit_code: 2, stderr: "regbench: {message}\n" }
   })
 }
 

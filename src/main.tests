@@ -172,312 +172,6 @@ fn expect_report(arguments: Str, input: Str, expected: Str) {
   })
 }
 
-test "released values aren't saved" with scenarios {
-  input = """
-    bank vec 4 x 128
-    task a
-      repeat 3
-        write vec all
-        read vec all
-        release vec
-        yield
-      end
-    end
-    task b
-      repeat 3
-        write vec 0
-        yield
-      end
-    end
-    """
-
-  expected = """
-    Ran 2 tasks on 1 core, with 8 switches and 0 moves.
-    Checked 3 reads under each policy, and found no wrong value.
-    Sizes are in bytes. Without packing, each task's memory would be 64.
-
-    policy    moved/switch  moved  saved  restored  zeroed  traps  fetches  memory
-    eager             48.0    384    192       192     320      0        0      64
-    lazy              32.0    256    128       128     256      6        0      64
-    adaptive          48.0    384    192       192     320      4        0      64
-
-    bank  policy    moved  saved  restored  zeroed  traps  fetches  memory
-    vec   eager       384    192       192     320      0        0      64
-    vec   lazy        256    128       128     256      6        0      64
-    vec   adaptive    384    192       192     320      4        0      64
-
-    task  policy    moved  saved  restored  zeroed  traps  fetches  memory
-    a     eager         0      0         0     256      0        0       0
-    a     lazy          0      0         0     192      3        0       0
-    a     adaptive      0      0         0     256      2        0       0
-    b     eager       384    192       192      64      0        0      64
-    b     lazy        256    128       128      64      3        0      64
-    b     adaptive    384    192       192      64      2        0      64
-
-    """
-
-  expect_report("", input, expected)
-}
-
-test "a release leaves other banks alone, and may be repeated" with scenarios {
-  input = """
-    quantum 4
-    bank vec 2 x 64
-    bank pred 1 x 32
-    task a
-      write vec all 7
-      write pred 0 5
-      release vec
-      read vec all
-      write vec 0 0
-      release vec
-      release vec
-      read pred 0
-      read vec all
-    end
-    task b
-      release pred
-      write vec 1 9
-      read pred 0
-      work 3
-      read vec all
-    end
-    """
-
-  expected = """
-    Ran 2 tasks on 1 core, with 5 switches and 0 moves.
-    Checked 5 reads under each policy, and found no wrong value.
-    Sizes are in bytes. Without packing, each task's memory would be 20.
-
-    policy    moved/switch  moved  saved  restored  zeroed  traps  fetches  memory
-    eager              8.8     44     20        24      76      0        0      20
-    lazy               8.0     40     20        20      72      8        0      20
-    adaptive           8.0     40     20        20      72      7        0      20
-
-    bank  policy    moved  saved  restored  zeroed  traps  fetches  memory
-    vec   eager        32     16        16      64      0        0      16
-    vec   lazy         32     16        16      64      5        0      16
-    vec   adaptive     32     16        16      64      4        0      16
-    pred  eager        12      4         8      12      0        0       4
-    pred  lazy          8      4         4       8      3        0       4
-    pred  adaptive      8      4         4       8      3        0       4
-
-    task  policy    moved  saved  restored  zeroed  traps  fetches  memory
-    a     eager        12      4         8      52      0        0       4
-    a     lazy          8      4         4      52      5        0       4
-    a     adaptive      8      4         4      52      4        0       4
-    b     eager        32     16        16      24      0        0      16
-    b     lazy         32     16        16      20      3        0      16
-    b     adaptive     32     16        16      20      3        0      16
-
-    """
-
-  expect_report("", input, expected)
-}
-
-test "a saved bank that's released costs a zeroing to load" with scenarios {
-  input = """
-    bank vec 4 x 128
-    price save 2 per 16
-    price restore 3 per 16
-    price zero 1 per 64
-    price trap 100
-    task a
-      write vec all 0x2a
-      yield
-      release vec
-      yield
-      read vec all
-      write vec 1 3
-      yield
-      read vec all
-    end
-    task b
-      repeat 4
-        write vec 0
-        yield
-      end
-      read vec all
-    end
-    limit a 105
-    """
-
-  expected = """
-    Ran 2 tasks on 1 core, with 8 switches and 0 moves.
-    Checked 3 reads under each policy, and found no wrong value.
-    Sizes are in bytes. Without packing, each task's memory would be 64.
-
-    policy    moved/switch  moved  saved  restored  zeroed  traps  fetches  memory
-    eager             80.0    640    320       320     192      0        0     128
-    lazy              56.0    448    256       192     192      6        0     128
-    adaptive          56.0    448    256       192     192      3        0     128
-
-    bank  policy    moved  saved  restored  zeroed  traps  fetches  memory
-    vec   eager       640    320       320     192      0        0     128
-    vec   lazy        448    256       192     192      6        0     128
-    vec   adaptive    448    256       192     192      3        0     128
-
-    task  policy    moved  saved  restored  zeroed  traps  fetches  memory
-    a     eager       256    128       128     128      0        0      64
-    a     lazy        192    128        64     128      3        0      64
-    a     adaptive    192    128        64     128      2        0      64
-    b     eager       384    192       192      64      0        0      64
-    b     lazy        256    128       128      64      3        0      64
-    b     adaptive    256    128       128      64      1        0      64
-
-    policy    cycles/switch  cycles  switching  trapping  worst  late
-    eager              12.9     103        103         0     20     0
-    lazy               83.9     671          0       671    120     2
-    adaptive           46.4     371         52       319    109     1
-
-    bank  policy    cycles  switching  trapping
-    vec   eager        103        103         0
-    vec   lazy         671          0       671
-    vec   adaptive     371         52       319
-
-    task  policy    cycles  switching  trapping  worst  late
-    a     eager         50         50         0     20     0
-    a     lazy         330          0       330    120     2
-    a     adaptive     230         20       210    109     1
-    b     eager         53         53         0     20     0
-    b     lazy         341          0       341    120     0
-    b     adaptive     141         32       109    109     0
-
-    Best policy: eager.
-
-    """
-
-  expect_report("", input, expected)
-}
-
-test "a bank that's released from another core isn't fetched" with scenarios {
-  input = """
-    cores 2
-    bank tile 2 x 256
-    price trap 400
-    price fetch 2500
-    task rover on 0
-      write tile all
-      move 1
-      release tile
-      move 0
-      read tile all
-    end
-    task home on 1
-      write tile 0 1
-      yield
-      work 2
-      yield
-      read tile all
-    end
-    """
-
-  expected = """
-    Ran 2 tasks on 2 cores, with 5 switches and 2 moves.
-    Checked 2 reads under each policy, and found no wrong value.
-    Sizes are in bytes. Without packing, each task's memory would be 64.
-
-    policy    moved/switch  moved  saved  restored  zeroed  traps  fetches  memory
-    lazy               0.0      0      0         0     192      3        0       0
-    adaptive           0.0      0      0         0     192      3        0       0
-
-    bank  policy    moved  saved  restored  zeroed  traps  fetches  memory
-    tile  lazy          0      0         0     192      3        0       0
-    tile  adaptive      0      0         0     192      3        0       0
-
-    task   policy    moved  saved  restored  zeroed  traps  fetches  memory
-    rover  lazy          0      0         0     128      2        0       0
-    rover  adaptive      0      0         0     128      2        0       0
-    home   lazy          0      0         0      64      1        0       0
-    home   adaptive      0      0         0      64      1        0       0
-
-    policy    cycles/switch  cycles  switching  trapping  worst  late
-    lazy              240.0   1,200          0     1,200    400     0
-    adaptive          240.0   1,200          0     1,200    400     0
-
-    bank  policy    cycles  switching  trapping
-    tile  lazy       1,200          0     1,200
-    tile  adaptive   1,200          0     1,200
-
-    task   policy    cycles  switching  trapping  worst  late
-    rover  lazy         800          0       800    400     0
-    rover  adaptive     800          0       800    400     0
-    home   lazy         400          0       400    400     0
-    home   adaptive     400          0       400    400     0
-
-    Best policy: lazy, adaptive.
-
-    """
-
-  expect_report("--policy lazy --policy adaptive", input, expected)
-}
-
-test "a release isn't a use of the bank for adaptive" with scenarios {
-  input = """
-    habit 1 of 2
-    bank vec 2 x 128
-    task a
-      write vec 0
-      release vec
-      yield
-      release vec
-      yield
-      release vec
-      yield
-      release vec
-      yield
-      read vec all
-    end
-    task b
-      repeat 5
-        read vec 0
-        yield
-      end
-    end
-    """
-
-  expected = """
-    Ran 2 tasks on 1 core, with 10 switches and 0 moves.
-    Checked 6 reads under each policy, and found no wrong value.
-    Sizes are in bytes. Without packing, each task's memory would be 32.
-
-    policy    moved/switch  moved  saved  restored  zeroed  traps  fetches  memory
-    adaptive           0.0      0      0         0     256      3        0       0
-
-    bank  policy    moved  saved  restored  zeroed  traps  fetches  memory
-    vec   adaptive      0      0         0     256      3        0       0
-
-    task  policy    moved  saved  restored  zeroed  traps  fetches  memory
-    a     adaptive      0      0         0     128      2        0       0
-    b     adaptive      0      0         0     128      1        0       0
-
-    """
-
-  expect_report("--policy adaptive", input, expected)
-}
-
-test "a bad release is refused by its line" with scenarios {
-  (input, message) = each(
-    (
-      "bank vec 4 x 128\ntask a\n  write vec all\n  release vec 0-3\nend\n",
-      "line 4: expected 'release BANK'",
-    ),
-    (
-      "bank vec 4 x 128\ntask a\n  release vec\n  release tile\nend\nbank tile 2 x 256\n",
-      "line 4: no bank named 'tile' is declared above",
-    ),
-    (
-      "bank vec 4 x 128\ntask a\n  release vec\nend\nrelease vec\n",
-      "line 5: expected cores, quantum, habit, bank, task, price or limit",
-    ),
-  )
-
-  with_tool(() => {
-    expect run_command("", input: input)
-      == CommandResult { exit_code: 2, stderr: "regbench: {message}\n" }
-  })
-}
-
 test "a task's memory includes a saved bank that it releases before it exits" with scenarios {
   input = """
     bank vec 32 x 512

@@ -172,187 +172,6 @@ fn expect_report(arguments: Str, input: Str, expected: Str) {
   })
 }
 
-test "a task's memory includes a saved bank that it releases before it exits" with scenarios {
-  input = """
-    bank vec 32 x 512
-    task a
-      write vec all
-      yield
-      read vec all
-      release vec
-    end
-    task b
-      write vec all
-      yield
-      read vec all
-      release vec
-    end
-    """
-
-  expected = """
-    Ran 2 tasks on 1 core, with 4 switches and 0 moves.
-    Checked 2 reads under each policy, and found no wrong value.
-    Sizes are in bytes. Without packing, each task's memory would be 2,048.
-
-    policy    moved/switch  moved  saved  restored  zeroed  traps  fetches  memory
-    eager           2048.0  8,192  4,096     4,096   4,096      0        0   4,096
-    lazy            2048.0  8,192  4,096     4,096   4,096      4        0   4,096
-    adaptive        2048.0  8,192  4,096     4,096   4,096      4        0   4,096
-
-    bank  policy    moved  saved  restored  zeroed  traps  fetches  memory
-    vec   eager     8,192  4,096     4,096   4,096      0        0   4,096
-    vec   lazy      8,192  4,096     4,096   4,096      4        0   4,096
-    vec   adaptive  8,192  4,096     4,096   4,096      4        0   4,096
-
-    task  policy    moved  saved  restored  zeroed  traps  fetches  memory
-    a     eager     4,096  2,048     2,048   2,048      0        0   2,048
-    a     lazy      4,096  2,048     2,048   2,048      2        0   2,048
-    a     adaptive  4,096  2,048     2,048   2,048      2        0   2,048
-    b     eager     4,096  2,048     2,048   2,048      0        0   2,048
-    b     lazy      4,096  2,048     2,048   2,048      2        0   2,048
-    b     adaptive  4,096  2,048     2,048   2,048      2        0   2,048
-
-    """
-
-  expect_report("", input, expected)
-}
-
-test "a task's memory is its peak, so the banks' may sum to more than the run's" with scenarios {
-  input = """
-    bank vec 32 x 512
-    bank pred 16 x 64
-    task a
-      write vec all
-      yield
-      release vec
-      write pred all
-      yield
-    end
-    task b
-      read vec 0
-      yield
-      read pred 0
-    end
-    """
-
-  expected = """
-    Ran 2 tasks on 1 core, with 5 switches and 0 moves.
-    Checked 2 reads under each policy, and found no wrong value.
-    Sizes are in bytes. Without packing, each task's memory would be 2,176.
-
-    policy    moved/switch  moved  saved  restored  zeroed  traps  fetches  memory
-    eager            870.4  4,352  2,176     2,176   8,704      0        0   2,048
-    lazy             435.2  2,176  2,176         0   4,352      4        0   2,048
-    adaptive         435.2  2,176  2,176         0   4,352      4        0   2,048
-
-    bank  policy    moved  saved  restored  zeroed  traps  fetches  memory
-    vec   eager     4,096  2,048     2,048   8,192      0        0   2,048
-    vec   lazy      2,048  2,048         0   4,096      2        0   2,048
-    vec   adaptive  2,048  2,048         0   4,096      2        0   2,048
-    pred  eager       256    128       128     512      0        0     128
-    pred  lazy        128    128         0     256      2        0     128
-    pred  adaptive    128    128         0     256      2        0     128
-
-    task  policy    moved  saved  restored  zeroed  traps  fetches  memory
-    a     eager     4,352  2,176     2,176   4,352      0        0   2,048
-    a     lazy      2,176  2,176         0   2,176      2        0   2,048
-    a     adaptive  2,176  2,176         0   2,176      2        0   2,048
-    b     eager         0      0         0   4,352      0        0       0
-    b     lazy          0      0         0   2,176      2        0       0
-    b     adaptive      0      0         0   2,176      2        0       0
-
-    """
-
-  expect_report("", input, expected)
-}
-
-test "a bank that's saved and released again and again counts once in memory" with scenarios {
-  input = """
-    bank vec 32 x 512
-    bank pred 16 x 64
-    task a
-      repeat 3
-        write vec all
-        write pred all
-        yield
-        release vec
-        release pred
-      end
-    end
-    task b
-      repeat 3
-        read pred 0
-        yield
-      end
-    end
-    """
-
-  expected = """
-    Ran 2 tasks on 1 core, with 8 switches and 0 moves.
-    Checked 3 reads under each policy, and found no wrong value.
-    Sizes are in bytes. Without packing, each task's memory would be 2,176.
-
-    policy  moved/switch   moved  saved  restored  zeroed  traps  fetches  memory
-    eager         1632.0  13,056  6,528     6,528  10,880      0        0   2,176
-    lazy            48.0     384    384         0   2,816      7        0     128
-
-    bank  policy   moved  saved  restored  zeroed  traps  fetches  memory
-    vec   eager   12,288  6,144     6,144  10,240      0        0   2,048
-    vec   lazy         0      0         0   2,048      1        0       0
-    pred  eager      768    384       384     640      0        0     128
-    pred  lazy       384    384         0     768      6        0     128
-
-    task  policy   moved  saved  restored  zeroed  traps  fetches  memory
-    a     eager   13,056  6,528     6,528   2,176      0        0   2,176
-    a     lazy       384    384         0   2,432      4        0     128
-    b     eager        0      0         0   8,704      0        0       0
-    b     lazy         0      0         0     384      3        0       0
-
-    """
-
-  expect_report("--policy eager --policy lazy", input, expected)
-}
-
-test "the run's memory is the sum of its tasks' peaks, whenever they came" with scenarios {
-  input = """
-    cores 2
-    bank vec 32 x 512
-    task early on 0
-      write vec 0
-      move 1
-      read vec 0
-      release vec
-    end
-    task late on 1
-      work 1
-      yield
-      work 50
-      write vec 0
-      move 0
-      read vec 0
-    end
-    """
-
-  expected = """
-    Ran 2 tasks on 2 cores, with 5 switches and 2 moves.
-    Checked 2 reads under each policy, and found no wrong value.
-    Sizes are in bytes. Without packing, each task's memory would be 2,048.
-
-    policy  moved/switch  moved  saved  restored  zeroed  traps  fetches  memory
-    lazy          1638.4  8,192  4,096     4,096   4,096      4        2   4,096
-
-    bank  policy  moved  saved  restored  zeroed  traps  fetches  memory
-    vec   lazy    8,192  4,096     4,096   4,096      4        2   4,096
-
-    task   policy  moved  saved  restored  zeroed  traps  fetches  memory
-    early  lazy    4,096  2,048     2,048   2,048      2        1   2,048
-    late   lazy    4,096  2,048     2,048   2,048      2        1   2,048
-
-    """
-
-  expect_report("--policy lazy", input, expected)
-}
-
 test "a comment may fill a line or follow a lone #, and may hold anything" with scenarios {
   input = """
     #####

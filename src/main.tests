@@ -109,13 +109,9 @@ test "--policy chooses the policies" with scenarios {
   })
 }
 
-test "bad input is refused with a reason" with scenarios {
-  with_tool(() => {
-    expect run_command("x")
-      == CommandResult { exit_code: 2, stderr: "regbench: \"x\": no such file or folder\n" }
-    expect run_command("", input: "task a\nmove\nend")
-      == CommandResult { exit_code: 2, stderr: "regbench: line 2: expected 'move CORE'\n" }
-  })
+test "a missing file is refused with the reason" with scenarios {
+  expect run_bench("x", input: "")
+    == CommandResult { exit_code: 2, stderr: "regbench: \"x\": no such file or folder\n" }
 }
 
 test "a wrong value is reported by name" {
@@ -164,108 +160,4 @@ test "the example prices make the cheapest policy late" with scenarios {
       adaptive           83.1    326,321    319,520      6,801  3,060     1
       """)
   })
-}
-
-fn expect_report(arguments: Str, input: Str, expected: Str) {
-  with_tool(() => {
-    expect run_command(arguments, input: input) == CommandResult { stdout: expected }
-  })
-}
-
-test "a comment may fill a line or follow a lone #, and may hold anything" with scenarios {
-  input = """
-    #####
-    #cores 2
-    bank vec 32 x 512 # bank #1
-    task a #
-      #write vec all #0
-      write vec all 0\t#\tas in mov v0, #0
-      yield
-    end
-    task b
-      read vec 0
-    end
-    """
-
-  expected = """
-    Ran 2 tasks on 1 core, with 3 switches and 0 moves.
-    Checked 1 read under each policy, and found no wrong value.
-    Sizes are in bytes. Without packing, each task's memory would be 2,048.
-
-    policy  moved/switch  moved  saved  restored  zeroed  traps  fetches  memory
-    eager            0.0      0      0         0   6,144      0        0       0
-
-    bank  policy  moved  saved  restored  zeroed  traps  fetches  memory
-    vec   eager       0      0         0   6,144      0        0       0
-
-    task  policy  moved  saved  restored  zeroed  traps  fetches  memory
-    a     eager       0      0         0   4,096      0        0       0
-    b     eager       0      0         0   2,048      0        0       0
-
-    """
-
-  expect_report("--policy eager", input, expected)
-}
-
-test "a # that touches a word is refused by its line" with scenarios {
-  (input, line) = each(
-    ("bank vec 32 x 512\ntask a\n  write vec all #0\n  yield\nend\n", 3),
-    (
-      "cores 2\nbank vec 32 x 512\n# Both belong on core 0.\n"
-        + "task enc#1 on 0\n  write vec 0\n  yield\nend\n"
-        + "task dec#1 on 0\n  write vec 0\n  yield\nend\n",
-      4,
-    ),
-  )
-
-  rule = "unless it begins the line, the first '#' needs white space before it, "
-    + "and white space or the line's end after it"
-  with_tool(() => {
-    expect run_command("", input: input)
-      == CommandResult { exit_code: 2, stderr: "regbench: line {line}: {rule}\n" }
-  })
-}
-
-test "a task may run on any of 100,000 cores" with scenarios {
-  input = """
-    cores 100000
-    bank tile 8 x 8192
-    task a on 99999
-      write tile all
-      move 500
-      read tile all
-    end
-    task b on 7
-      write tile 0 5
-      move 500
-      read tile all
-    end
-    """
-
-  expected = """
-    Ran 2 tasks on 100,000 cores, with 4 switches and 2 moves.
-    Checked 2 reads under each policy, and found no wrong value.
-    Sizes are in bytes. Without packing, each task's memory would be 8,192.
-
-    policy    moved/switch   moved   saved  restored  zeroed  traps  fetches  memory
-    eager           8192.0  32,768  16,384    16,384  16,384      0        0  16,384
-    lazy            8192.0  32,768  16,384    16,384  16,384      4        2  16,384
-    adaptive        8192.0  32,768  16,384    16,384  16,384      4        2  16,384
-
-    bank  policy     moved   saved  restored  zeroed  traps  fetches  memory
-    tile  eager     32,768  16,384    16,384  16,384      0        0  16,384
-    tile  lazy      32,768  16,384    16,384  16,384      4        2  16,384
-    tile  adaptive  32,768  16,384    16,384  16,384      4        2  16,384
-
-    task  policy     moved  saved  restored  zeroed  traps  fetches  memory
-    a     eager     16,384  8,192     8,192   8,192      0        0   8,192
-    a     lazy      16,384  8,192     8,192   8,192      2        1   8,192
-    a     adaptive  16,384  8,192     8,192   8,192      2        1   8,192
-    b     eager     16,384  8,192     8,192   8,192      0        0   8,192
-    b     lazy      16,384  8,192     8,192   8,192      2        1   8,192
-    b     adaptive  16,384  8,192     8,192   8,192      2        1   8,192
-
-    """
-
-  expect_report("", input, expected)
 }

@@ -1,6 +1,6 @@
-// These tests run the real main on a simulated machine.
+// The command itself: where it reads from, its options and its exit codes. These tests run the real
+// main on a simulated machine, as do those in cases/, which has a file for each other subject.
 import server/scenarios { CommandResult, run_command }
-import ./model { expected_report, random_plan, random_priced_plan }
 
 // Ann writes vec, Bo takes it over, and Ann changes it again and moves with it still on core 0.
 const sample = """
@@ -28,13 +28,14 @@ fn with_tool(scene: fn()) {
   scenarios.run(main, autostart: false, files: [("sample", sample)], scene)
 }
 
+// This is how the tests in cases/ reach main, which is private.
 pub fn run_bench(arguments: Str, input: Str) -> CommandResult {
   var result = CommandResult {}
   with_tool(() => { result = run_command(arguments, input: input) })
   result
 }
 
-test "the whole report, as worked out by hand" with scenarios {
+test "the whole report is as worked out by hand, from a file or standard input" with scenarios {
   expected = """
     Ran 2 tasks on 2 cores, with 4 switches and 1 move.
     Checked 3 reads under each policy, and found no wrong value.
@@ -67,35 +68,6 @@ test "the whole report, as worked out by hand" with scenarios {
     expect run_command("sample") == CommandResult { stdout: expected }
     expect run_command("", input: sample) == CommandResult { stdout: expected }
     expect run_command("-", input: sample) == CommandResult { stdout: expected }
-  })
-}
-
-test "the printed report agrees with the model" (seed: u32, chosen: [Bool; 3]) with scenarios {
-  plan = if each(false, true) { random_priced_plan(seed) } else { random_plan(seed) }
-  all: List<Str> = ["eager", "lazy", "adaptive"]
-  var named = List<Str>()
-  for index, name in all {
-    if chosen[index] { named.push(name) }
-  }
-
-  with_tool(() => {
-    arguments = named.reversed().map(name => "-p {name}").join(" ")
-    output = run_command(arguments, input: plan.source())
-    expect output.exit_code == 0 and output.stderr == ""
-    expect output.stdout.split('\n').map(line => line.words().list().join(" ")).join("\n")
-      == expected_report(plan, if named.is_empty() { all } else { named })
-  })
-}
-
-test "prices and limits only add to the end of the report" (seed: u32) with scenarios {
-  with_tool(() => {
-    plain = run_command("", input: random_plan(seed).source())
-    priced = run_command("", input: random_priced_plan(seed).source())
-    expect plain.exit_code == 0 and priced.exit_code == 0
-
-    // The first four sections are the introduction and the three tables of bytes.
-    sections = priced.stdout.split_text("\n\n").map(section => section.trim_end() + "\n")
-    expect sections[..4].join("\n") == plain.stdout
   })
 }
 
@@ -134,30 +106,5 @@ test "a wrong value under one policy exits with 1, and nothing is reported" with
     stderr = "regbench: lazy: task ann read a wrong value from tile 0 on core 1\n"
     expect run_command("", input: sample) == CommandResult { exit_code: 1, stderr }
     expect run_command("-p eager", input: sample).exit_code == 0
-  })
-}
-
-const media: [u8] = embed "../examples/media.bench"
-
-test "the example workload shows each policy's trade" with scenarios {
-  with_tool(() => {
-    expect run_command("", input: media.utf8_lossy()).stdout.contains("""
-      eager           4677.1  18,362,368  7,093,248  11,269,120  29,435,648      0        0  14,464
-      lazy            1981.8   7,780,352  2,869,248   4,911,104      14,464  2,403      200   6,144
-      adaptive        1982.8   7,784,448  2,869,248   4,915,200      14,464      8        1   6,144
-      """)
-  })
-}
-
-const media_prices: [u8] = embed "../examples/media.prices"
-
-test "the example prices make the cheapest policy late" with scenarios {
-  with_tool(() => {
-    output = run_command("", input: media.utf8_lossy() + media_prices.utf8_lossy()).stdout
-    expect output.ends_with("\nBest policy: eager.\n") and output.contains("""
-      eager             220.7    866,350    866,350          0    449     0
-      lazy              453.8  1,781,629          0  1,781,629  3,124   999
-      adaptive           83.1    326,321    319,520      6,801  3,060     1
-      """)
   })
 }

@@ -29,9 +29,12 @@ fn with_tool(scene: fn()) {
 }
 
 // This is how the tests in cases/ reach main, which is private.
-pub fn run_bench(arguments: Str, input: Str) -> CommandResult {
+pub fn run_bench(arguments: Str, input: Str, files: [(Str, [u8])] = []) -> CommandResult {
   var result = CommandResult {}
-  with_tool(() => { result = run_command(arguments, input: input) })
+  scenarios.run(main, autostart: false, files: files, () => {
+    result = run_command(arguments, input: input)
+  })
+
   result
 }
 

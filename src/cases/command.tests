@@ -8,11 +8,16 @@ const reports = embed "reports/"
 pub type Report { pub readonly text: Text }
 
 // Checks that the command prints exactly what's in reports/NAME.txt, and returns that.
-pub fn expect_report(name: Str, input: Str, arguments: Str = "") -> Report {
+pub fn expect_report(
+  name: Str,
+  input: Str,
+  arguments: Str = "",
+  files: [(Str, [u8])] = [],
+) -> Report {
   (_, bytes) = reports.first_where(((file, _)) => file == "{name}.txt")
     else panic("there's no reports/{name}.txt")
   text = bytes.utf8_lossy()
-  expect run_bench(arguments, input) == CommandResult { stdout: text }
+  expect run_bench(arguments, input, files) == CommandResult { stdout: text }
   Report { text }
 }
 

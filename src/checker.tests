@@ -1,16 +1,13 @@
-import ./ledger { Ledger }
-import ./machine { Machine }
-import ./parser
-import ./policy { Habit }
+import ./testing/fixtures { kernel_for, workload_of }
 
 const both_registers = Span { bank: 0, start: 0, end: 20 }
 
-fn x87() -> Workload { parser.parse("bank x87 2 x 80\ntask a\nend") }
+fn x87() -> Workload { workload_of("bank x87 2 x 80;task a;end") }
 
 fn new_checker() -> Checker { Checker.new(x87()) }
 
 fn new_kernel() -> Kernel {
-  var kernel = Kernel.new(Machine.new([20], cores: 1, tasks: 1), :lazy, Habit {}, Ledger.new(x87()))
+  var kernel = kernel_for(x87(), :lazy)
   kernel.switch_in(0, 0)
   kernel
 }
@@ -35,10 +32,8 @@ test "one byte that the task didn't write is caught, wherever it is" {
 }
 
 test "a made-up value always changes an 8-bit register" {
-  workload = parser.parse("bank flags 1 x 8\ntask a\nend")
-  var checker = Checker.new(workload)
-  var kernel =
-    Kernel.new(Machine.new([1], cores: 1, tasks: 1), :eager, Habit {}, Ledger.new(workload))
+  workload = workload_of("bank flags 1 x 8;task a;end")
+  var checker = Checker.new(workload), kernel = kernel_for(workload, :eager)
   for _ in 0..2000 {
     kernel.switch_in(0, 0)
     checker.write(edit kernel, 0, 0, Span { bank: 0, start: 0, end: 1 }, none)

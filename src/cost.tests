@@ -2,6 +2,7 @@ import ./model { random_plan, run_model }
 import ./parser
 import ./policy { Policy }
 import ./scheduler
+import ./testing/fixtures { workload_of }
 
 test "every cost agrees with the model" (seed: u32) {
   plan = random_plan(seed)
@@ -26,7 +27,7 @@ test "every cost agrees with the model" (seed: u32) {
 // Adaptive sees a habit of moving by the third stint, when the bank is still dirty on core 0.
 test "a bank that was left behind several moves ago takes a fetch" {
   source = "cores 4;bank tile 8 x 8192;task a;write tile all;move 1;move 2;move 3;read tile 0;end"
-  run = scheduler.run(parser.parse(source.replace(";", "\n")), each(Policy.lazy, Policy.adaptive))
+  run = scheduler.run(workload_of(source), each(Policy.lazy, Policy.adaptive))
   cost = Cost.of_run(run.kernel)
   expect cost.bytes_saved == 8192 and cost.fetches == 1
 }

@@ -1,12 +1,11 @@
-import ./parser
+import ./testing/fixtures { kernel_for, workload_of }
 
 const ann = 0
 const bo = 1
 const vec = 0
 
 fn kernel_with(policy: Policy) -> Kernel {
-  ledger = Ledger.new(parser.parse("bank vec 1 x 8\ntask ann\nend\ntask bo\nend"))
-  Kernel.new(Machine.new([1], cores: 2, tasks: 2), policy, Habit {}, ledger)
+  kernel_for(workload_of("cores 2;bank vec 1 x 8;task ann;end;task bo;end"), policy)
 }
 
 // Switches the task in, has it write the value if there is one, and switches it out.

@@ -2,16 +2,17 @@ import ./model { Charge, random_priced_plan, run_model }
 import ./parser
 import ./policy { Policy }
 import ./scheduler
+import ./testing/fixtures { workload_of }
 
 const ann = 0
 const bo = 1
 const vec = 0
 const tile = 1
 
-// Vec has 100 bytes, and tile is the largest bank there can be. Lines are separated by semicolons.
+// Vec has 100 bytes, and tile is the largest bank there can be.
 fn ledger_with(lines: Str) -> Ledger {
   source = "bank vec 100 x 8;bank tile {1 << 48} x 8;task ann;end;task bo;end;{lines}"
-  Ledger.new(parser.parse(source.replace(";", "\n")))
+  Ledger.new(workload_of(source))
 }
 
 fn price_of_saving_vec(lines: Str) -> i128 { ledger_with(lines).rates[vec].save }
@@ -90,6 +91,6 @@ test "the saves at a stint's end go to the next stint on the core, unless the ta
   source =
     "cores 2;bank vec 1 x 8;price save 7 per 1;task ann;write vec 0;yield;write vec 0;move 1;end;"
       + "task bo on 0;end;task cy on 0;yield;end"
-  ledger = scheduler.run(parser.parse(source.replace(";", "\n")), :eager).kernel.ledger
+  ledger = scheduler.run(workload_of(source), :eager).kernel.ledger
   expect [0, 1, 2].map(task => ledger.waits_of(task).spent.switching) == [7, 7, 0]
 }

@@ -1,5 +1,6 @@
 import random
 import ./model { random_priced_plan }
+import ./testing/fixtures { workload_of }
 
 test "every kind of line is read" {
   workload = parse("""
@@ -42,9 +43,8 @@ test "every kind of line is read" {
 
 expect parse("\u{feff}task a\r\n\twork 1\r\nend\r\n") == parse("task a\nwork 1\nend")
 
-// Lines are separated by semicolons here.
 fn mistake(source: Str) -> Text {
-  _ = parse(source.replace(";", "\n")) catch e { return "{e.line}: {e.message}" }
+  _ = workload_of(source) catch e { return "{e.line}: {e.message}" }
   "accepted"
 }
 

@@ -1,5 +1,6 @@
 import ./parser
 import ./scheduler
+import ./testing/fixtures { workload_of }
 
 test tenths_per_switch {
   0, 1  => 0
@@ -10,11 +11,10 @@ test tenths_per_switch {
   1, 21 => 0
 }
 
-// Lines are separated by semicolons here.
 test "3 bytes in 20 switches are printed as 0.2 each" {
   start = "write v 0;repeat 9;yield;end"
   source = "bank v 1 x 8;task a;{start};read v 0;end;task b;{start};end"
-  run = scheduler.run(parser.parse(source.replace(";", "\n")), :lazy)
+  run = scheduler.run(workload_of(source), :lazy)
   expect run.switches == 20
   expect totals([run]).lines()[1].words().list()[..3] == ["lazy", "0.2", "3"]
 }

@@ -1,11 +1,12 @@
 import ./cost { Cost }
 import ./model { random_plan }
 import ./parser
+import ./testing/fixtures { workload_of }
 import ./workload { Script }
 
-// The switches, moves and reads. Lines are separated by semicolons here.
+// The switches, moves and reads.
 fn counts(source: Str) -> (Int, Int, Int) {
-  finished = run(parser.parse(source.replace(";", "\n")), :lazy)
+  finished = run(workload_of(source), :lazy)
   (finished.switches, finished.moves, finished.reads)
 }
 
@@ -103,7 +104,7 @@ fn saved_for_a(also_in_b: Str) -> Int {
   source = "bank p 1 x 8;bank q 1 x 64;"
     + "task a;repeat 10000;write p 0 1;write p 0;yield;write p 0 7;yield;end;end;"
     + "task b;repeat 20000;read p 0;{also_in_b};yield;end;end"
-  Cost.of_task(run(parser.parse(source.replace(";", "\n")), :lazy).kernel, 0).bytes_saved
+  Cost.of_task(run(workload_of(source), :lazy).kernel, 0).bytes_saved
 }
 
 test "another task's writes don't change a task's saves" {

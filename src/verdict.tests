@@ -1,10 +1,9 @@
-import ./parser
 import ./scheduler
+import ./testing/fixtures { workload_of }
 
 // Eager zeroes both banks at the switch, and the others trap for the one that's used.
 fn best_with(lines: Str) -> Text {
-  source = "bank vec 1 x 8;bank tile 1 x 8;task a;read vec 0;end;{lines}"
-  workload = parser.parse(source.replace(";", "\n"))
+  workload = workload_of("bank vec 1 x 8;bank tile 1 x 8;task a;read vec 0;end;{lines}")
   runs =
     Policy.all.map(policy => scheduler.run(workload, policy) catch _ { panic("no read is wrong") })
   best_policies(runs).map(policy => policy.name).join(" ")

@@ -13,15 +13,16 @@ fn BankPlan.size(self) -> Int { @registers * @bits / 8 }
 
 pub data Registers { bank: Int, first: Int, last: Int, spelling: Text }
 
+// Each is named for its line in a workload, but for `exit`, which the model adds to every script.
 pub type Step =
-  | load(Registers)
-  | store(Registers, Int?)
-  | forget(bank: Int)
-  | busy(Int)
-  | pass
-  | go(Int)
-  | again(Int, List<Step>)
-  | stop
+  | read(Registers)
+  | write(Registers, Int?)
+  | release(bank: Int)
+  | work(Int)
+  | yield
+  | move(Int)
+  | repeat(Int, List<Step>)
+  | exit
 
 pub data TaskPlan { on: Int?, steps: List<Step>, limit: Int? = none }
 
@@ -67,9 +68,9 @@ pub fn random_plan(seed: u32) -> Plan {
 
     // The phases give a task time to form habits, and then to lose them.
     phases = List.filled_by(rng.between(1, 2), _ => if is_long {
-      Step.again(rng.between(1, 80), random_steps(edit rng, plan, depth: 0) + [Step.pass])
+      Step.repeat(rng.between(1, 80), random_steps(edit rng, plan, depth: 0) + [Step.yield])
     } else {
-      Step.again(rng.between(1, 6), random_steps(edit rng, plan, depth: 2))
+      Step.repeat(rng.between(1, 6), random_steps(edit rng, plan, depth: 2))
     })
 
     plan.tasks.push(TaskPlan { on, steps: if rng.chance(0.05) { [] } else { phases } })
@@ -114,19 +115,19 @@ fn random_steps(edit rng: random.Rng, plan: Plan, depth: Int) -> List<Step> {
 }
 
 fn random_step(edit rng: random.Rng, plan: Plan, depth: Int) -> Step {
-  if plan.may_release and rng.chance(0.15) { return :forget(rng.below(plan.banks.size)) }
+  if plan.may_release and rng.chance(0.15) { return :release(rng.below(plan.banks.size)) }
   match rng.between(if plan.banks.is_empty() { 4 } else { 0 }, 7) {
-    0 | 1 => :load(random_registers(edit rng, plan))
+    0 | 1 => :read(random_registers(edit rng, plan))
     2 | 3 => {
       registers = random_registers(edit rng, plan)
       writes = plan.banks[registers.bank].writes
       is_given = writes is :given or (writes is :both and rng.chance(0.6))
-      :store(registers, if is_given { rng.below(2) } else { none })
+      :write(registers, if is_given { rng.below(2) } else { none })
     }
-    4 => :busy(rng.between(1, if plan.quantum == 100 and depth == 2 { 150 } else { 9 }))
-    5 => :pass
-    6 if depth > 0 => :again(rng.between(1, 3), random_steps(edit rng, plan, depth - 1))
-    else => :go(rng.below(plan.cores))
+    4 => :work(rng.between(1, if plan.quantum == 100 and depth == 2 { 150 } else { 9 }))
+    5 => :yield
+    6 if depth > 0 => :repeat(rng.between(1, 3), random_steps(edit rng, plan, depth - 1))
+    else => :move(rng.below(plan.cores))
   }
 }
 
@@ -164,15 +165,15 @@ fn script(steps: [Step]) -> Text {
   var text = ""
   for step in steps {
     text.add(match step {
-      :load(registers) => "read {registers.spelling}\n"
-      :store(registers, none) => "write {registers.spelling}\n"
-      :store(registers, some(value)) => "write {registers.spelling} {value}\n"
-      :forget(bank) => "release b{bank}\n"
-      :busy(ticks) => "work {ticks}\n"
-      :pass => "yield\n"
-      :go(core) => "move {core}\n"
-      :again(times, body) => "repeat {times}\n{script(body)}end\n"
-      :stop => panic("only the model adds a stop")
+      :read(registers) => "read {registers.spelling}\n"
+      :write(registers, none) => "write {registers.spelling}\n"
+      :write(registers, some(value)) => "write {registers.spelling} {value}\n"
+      :release(bank) => "release b{bank}\n"
+      :work(ticks) => "work {ticks}\n"
+      :yield => "yield\n"
+      :move(core) => "move {core}\n"
+      :repeat(times, body) => "repeat {times}\n{script(body)}end\n"
+      :exit => panic("only the model adds an exit")
     })
   }
 
@@ -183,8 +184,8 @@ fn script(steps: [Step]) -> Text {
 fn unroll(steps: [Step], edit ticks: Deque<Step>) {
   for step in steps {
     match step {
-      :again(times, body) => for _ in 0..times { unroll(body, edit ticks) }
-      :busy(count) => for _ in 0..count { ticks.push_back(step) }
+      :repeat(times, body) => for _ in 0..times { unroll(body, edit ticks) }
+      :work(count) => for _ in 0..count { ticks.push_back(step) }
       else => ticks.push_back(step)
     }
   }
@@ -220,7 +221,7 @@ pub data ModelBank {
   size: Int,
   values: List<Int>,
   core: Int? = none,
-  changed: Bool = false,
+  is_dirty: Bool = false,
   is_saved: Bool = false,
   cost: Cost = Cost {},
 }
@@ -259,7 +260,7 @@ pub fn run_model(plan: Plan, policy: Str) -> Model {
   for index, task in plan.tasks {
     var ticks = Deque<Step>()
     unroll(task.steps, edit ticks)
-    ticks.push_back(:stop)
+    ticks.push_back(:exit)
     model.tasks.push(ModelTask { ticks, banks })
     model.cores[task.on else (index % plan.cores)].queue.push(index)
   }
@@ -287,31 +288,31 @@ fn Model.tick(edit self, core: Int) {
   if not @cores[core].is_switched_in { @switch_in(core, task) }
   @cores[core].ticks_used += 1
   match @tasks[task].ticks.remove(0) {
-    :load(registers) => {
+    :read(registers) => {
       @use_bank(core, task, registers.bank)
       @reads += 1
     }
-    :store(registers, given) => {
+    :write(registers, given) => {
       @use_bank(core, task, registers.bank)
       edit state = @tasks[task].banks[registers.bank]
       for register in registers.first..=registers.last {
         value = given else (state.values[register] + 2)  // Given values are 0 or 1.
-        if value != state.values[register] { state.changed = true }
+        if value != state.values[register] { state.is_dirty = true }
         state.values[register] = value
       }
     }
-    :forget(bank) => {
+    :release(bank) => {
       edit state = @tasks[task].banks[bank]
       state.values.fill(0)
-      state.changed = false
+      state.is_dirty = false
       state.is_saved = false
       if state.core != core { state.core = none }
     }
-    :busy(_) => {}
-    :again(_, _) => panic("repeats are unrolled")
-    :go(other) if other != core => @requeue(core, other)
-    :pass | :go(_) => @cores[core].ticks_used = @plan.quantum
-    :stop => {
+    :work(_) => {}
+    :repeat(_, _) => panic("repeats are unrolled")
+    :move(other) if other != core => @requeue(core, other)
+    :yield | :move(_) => @cores[core].ticks_used = @plan.quantum
+    :exit => {
       @cores[core] = ModelCore { queue: @cores[core].queue[1..] }
       for edit state in @tasks[task].banks { state.core = none }
     }
@@ -328,7 +329,7 @@ fn Model.switch_in(edit self, core: Int, task: Int) {
     + replace(edit @cores[core].saves_on_stopping, [])
   for bank in 0..@plan.banks.size {
     if @is_early(task, stint => stint.used.has(bank)) {
-      for what in @bring(core, task, bank) {
+      for what in @load(core, task, bank) {
         charges.push(@plan.charge(what, bank, is_trapping: false))
       }
     }
@@ -366,7 +367,7 @@ fn Model.use_bank(edit self, core: Int, task: Int, bank: Int) {
     done.push("trap")
   }
 
-  done += @bring(core, task, bank)
+  done += @load(core, task, bank)
   edit stints = @tasks[task].stints
   edit stint = stints[stints.size - 1]
   stint.used.push(bank)
@@ -376,7 +377,7 @@ fn Model.use_bank(edit self, core: Int, task: Int, bank: Int) {
 }
 
 // This and `save` return what they did, in the words of a price line.
-fn Model.bring(edit self, core: Int, task: Int, bank: Int) -> List<Text> {
+fn Model.load(edit self, core: Int, task: Int, bank: Int) -> List<Text> {
   if @tasks[task].banks[bank].core == core { return [] }
   var done = List<Text>()
   for edit other in @tasks {
@@ -400,10 +401,10 @@ fn Model.bring(edit self, core: Int, task: Int, bank: Int) -> List<Text> {
 
 fn ModelTask.save(edit self, bank: Int, for_core: Int) -> List<Text> {
   edit state = @banks[bank]
-  if not state.changed { return [] }
+  if not state.is_dirty { return [] }
   is_fetch = state.core != for_core
   if is_fetch { state.cost.fetches += 1 }
-  state.changed = false
+  state.is_dirty = false
   state.is_saved = true
   state.cost.bytes_saved += state.size
   state.cost.memory = state.size

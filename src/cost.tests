@@ -1,8 +1,9 @@
-import ./model { random_plan, run_model }
 import ./parser
 import ./policy { Policy }
 import ./scheduler
 import ./testing/fixtures { workload_of }
+import ./testing/model { run_model }
+import ./testing/plan { random_plan }
 
 test "every cost agrees with the model" (seed: u32) {
   plan = random_plan(seed)

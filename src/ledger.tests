@@ -1,8 +1,9 @@
-import ./model { Charge, random_priced_plan, run_model }
 import ./parser
 import ./policy { Policy }
 import ./scheduler
 import ./testing/fixtures { workload_of }
+import ./testing/model { Charge, run_model }
+import ./testing/plan { random_priced_plan }
 
 const ann = 0
 const bo = 1

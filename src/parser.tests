@@ -1,6 +1,6 @@
 import random
-import ./model { random_priced_plan }
 import ./testing/fixtures { workload_of }
+import ./testing/plan { random_priced_plan }
 
 test "every kind of line is read" {
   workload = parse("""

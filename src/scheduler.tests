@@ -1,7 +1,7 @@
 import ./cost { Cost }
-import ./model { random_plan }
 import ./parser
 import ./testing/fixtures { workload_of }
+import ./testing/plan { random_plan }
 import ./workload { Script }
 
 // The switches, moves and reads.

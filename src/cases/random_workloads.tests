@@ -1,7 +1,8 @@
 // Random workloads, through the command.
 import server/scenarios
 import ../main { run_bench }
-import ../model { expected_report, random_plan, random_priced_plan }
+import ../testing/model_report { model_report }
+import ../testing/plan { random_plan, random_priced_plan }
 
 test "the printed report agrees with the model" (seed: u32, chosen: [Bool; 3]) with scenarios {
   plan = if each(false, true) { random_priced_plan(seed) } else { random_plan(seed) }
@@ -15,7 +16,7 @@ test "the printed report agrees with the model" (seed: u32, chosen: [Bool; 3]) w
   output = run_bench(arguments, plan.source())
   expect output.exit_code == 0 and output.stderr == ""
   expect output.stdout.split('\n').map(line => line.words().list().join(" ")).join("\n")
-    == expected_report(plan, if named.is_empty() { all } else { named })
+    == model_report(plan, if named.is_empty() { all } else { named })
 }
 
 test "prices and limits only add to the end of the report" (seed: u32) with scenarios {

@@ -31,7 +31,7 @@ pub spec fn taken(kernel: Kernel, task: Int, bank: Int, column: Column) -> Int {
   match column {
     :saved => machine.saves(task, bank) * machine.bank_sizes[bank]
     :restored => machine.loads(task, bank).restores * machine.bank_sizes[bank]
-    :zeroed => machine.loads(task, bank).clears * machine.bank_sizes[bank]
+    :zeroed => machine.loads(task, bank).zeroings * machine.bank_sizes[bank]
     :traps => kernel.traps(task, bank)
     :fetches => machine.loads(task, bank).fetches
     :memory => if machine.saves(task, bank) > 0 { machine.bank_sizes[bank] } else { 0 }
@@ -54,7 +54,7 @@ pub fn Cost.of(kernel: Kernel, task: Task, bank: Bank) -> Cost {
   Cost {
     bytes_saved: kernel.machine.saves(task, bank) * size,
     bytes_restored: loads.restores * size,
-    bytes_zeroed: loads.clears * size,
+    bytes_zeroed: loads.zeroings * size,
     traps: kernel.traps(task, bank),
     fetches: loads.fetches,
     memory: if kernel.machine.saves(task, bank) > 0 { size } else { 0 },

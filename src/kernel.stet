@@ -58,7 +58,7 @@ spec fn is_paid_up(ledger: Ledger, machine: Machine, tasks: [TaskRecord]) -> Boo
     ledger.cycles_of(bank)
       == rates.save * machine.all_saves(bank)
         + rates.restore * machine.all_restores(bank)
-        + rates.zero * machine.all_clears(bank)
+        + rates.zero * machine.all_zeroings(bank)
         + rates.fetch * machine.all_fetches(bank)
         + rates.trap * tasks.sum(record => record.banks[bank].traps)
   }

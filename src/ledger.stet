@@ -125,7 +125,7 @@ pub inline fn Ledger.charge(edit self, waiter: Task, bank: Bank, cause: Cause, e
         } else {
           rates.save * effort.saves
             + rates.restore * effort.restores
-            + rates.zero * effort.clears
+            + rates.zero * effort.zeroings
             + rates.fetch * effort.fetches
             + rates.trap * Int(cause is :trapping)
         }
@@ -137,7 +137,7 @@ pub inline fn Ledger.charge(edit self, waiter: Task, bank: Bank, cause: Cause, e
   rates = @rates[bank]
   cycles = rates.save * effort.saves
     + rates.restore * effort.restores
-    + rates.zero * effort.clears
+    + rates.zero * effort.zeroings
     + rates.fetch * effort.fetches
     + if cause is :trapping { rates.trap } else { 0 }
 

@@ -32,7 +32,7 @@ test "a trap and a fetch cost their price on top of what they cause" {
     "price save 1 per 100;price restore 10 per 100;price zero 100 per 100;price trap 1000;price fetch 10000"
   )
   ledger.charge(bo, vec, :trapping, Effort { saves: 2, restores: 1, fetches: 1 })
-  ledger.charge(bo, vec, :switching, Effort { clears: 1 })
+  ledger.charge(bo, vec, :switching, Effort { zeroings: 1 })
   spent = Spent { switching: 100, trapping: 11_012 }
   expect ledger.banks == [spent, Spent {}]
   expect ledger.waits_of(ann) == Waits {} and ledger.waits_of(bo) == Waits { spent, worst: 11_112 }
@@ -54,7 +54,7 @@ test "a stint is late once, and only if it waits longer than its task's limit" {
 
 test "the highest price of the largest bank is exact" {
   var ledger = ledger_with("price zero 1000000000 per 1;price trap 1")
-  ledger.charge(ann, tile, :trapping, Effort { clears: 1 })
+  ledger.charge(ann, tile, :trapping, Effort { zeroings: 1 })
   expect ledger.total().spent.cycles().text() == "281474976710656000000001"
 }
 

@@ -15,12 +15,12 @@ type Registers { bytes: List<u8> = [], owner: Task? = none }
 // How one task's bank has got onto cores. Its saves are counted by the save area.
 pub data Loads {
   restores: Int = 0,  // from the save area
-  clears: Int = 0,    // as zeros, since the save area didn't hold it
+  zeroings: Int = 0,  // as zeros, since the save area didn't hold it
   fetches: Int = 0,   // after another core had been interrupted to save it
 }
 
 // What one `save` or `load` took, whichever tasks' values it moved. It's all for the same bank.
-pub data Effort { saves: Size = 0, restores: Size = 0, clears: Size = 0, fetches: Size = 0 }
+pub data Effort { saves: Size = 0, restores: Size = 0, zeroings: Size = 0, fetches: Size = 0 }
 
 // Where one task's bank is. It's on at most one core, and is dirty if it has changed there since it
 // was last saved.
@@ -206,14 +206,14 @@ pub spec fn Machine.only_moved_state(self, before: Machine) -> Bool {
   @has_shape_of(before) and @keeps_values_of(before) and @saved_only_dirty_banks(before)
 }
 
-// A bank that has arrived on a core was restored if the save area holds it, and otherwise cleared.
+// A bank that has arrived on a core was restored if the save area holds it, and otherwise zeroed.
 // It was also fetched if it was dirty where it came from.
 pub spec fn Machine.counted_load(self, before: Machine, task: Task, bank: Bank) -> Bool {
   has_arrived = @core_of(task, bank) is some(core) and before.core_of(task, bank) != core
   now = @loads(task, bank)
   was = before.loads(task, bank)
   now.restores == was.restores + Int(has_arrived and @is_saved(task, bank))
-    and now.clears == was.clears + Int(has_arrived and not @is_saved(task, bank))
+    and now.zeroings == was.zeroings + Int(has_arrived and not @is_saved(task, bank))
     and now.fetches == was.fetches + Int(has_arrived and before.is_dirty(task, bank))
 }
 
@@ -234,7 +234,7 @@ pub spec fn Machine.counted_every_fetch(self, before: Machine, core: Core) -> Bo
   }
 }
 
-// How often this bank has been saved, restored, cleared or fetched, for all the tasks together.
+// How often this bank has been saved, restored, zeroed or fetched, for all the tasks together.
 pub spec fn Machine.all_saves(self, bank: Bank) -> Int {
   range_list(0, @task_count()).sum(task => @areas[task].save_count(bank))
 }
@@ -243,8 +243,8 @@ pub spec fn Machine.all_restores(self, bank: Bank) -> Int {
   range_list(0, @task_count()).sum(task => @placements[task][bank].loads.restores)
 }
 
-pub spec fn Machine.all_clears(self, bank: Bank) -> Int {
-  range_list(0, @task_count()).sum(task => @placements[task][bank].loads.clears)
+pub spec fn Machine.all_zeroings(self, bank: Bank) -> Int {
+  range_list(0, @task_count()).sum(task => @placements[task][bank].loads.zeroings)
 }
 
 pub spec fn Machine.all_fetches(self, bank: Bank) -> Int {
@@ -257,7 +257,7 @@ pub spec fn Machine.took(self, before: Machine, bank: Bank, effort: Effort) -> B
     added = if b == bank { effort } else { Effort {} }
     @all_saves(b) == before.all_saves(b) + added.saves
       and @all_restores(b) == before.all_restores(b) + added.restores
-      and @all_clears(b) == before.all_clears(b) + added.clears
+      and @all_zeroings(b) == before.all_zeroings(b) + added.zeroings
       and @all_fetches(b) == before.all_fetches(b) + added.fetches
   }
 }
@@ -309,7 +309,7 @@ proof fn totals_follow(now: Machine, before: Machine, task: Task, bank: Bank) {
   claim now.all_saves(bank) - before.all_saves(bank)
     == now.saves(task, bank) - before.saves(task, bank)
   claim now.all_restores(bank) - before.all_restores(bank) == is_now.restores - was.restores
-  claim now.all_clears(bank) - before.all_clears(bank) == is_now.clears - was.clears
+  claim now.all_zeroings(bank) - before.all_zeroings(bank) == is_now.zeroings - was.zeroings
   claim now.all_fetches(bank) - before.all_fetches(bank) == is_now.fetches - was.fetches
 
   tasks = range_list(0, now.task_count())
@@ -328,8 +328,8 @@ proof fn totals_follow(now: Machine, before: Machine, task: Task, bank: Bank) {
   sum_differs_at(
     tasks,
     task,
-    t => now.placements[t][bank].loads.clears,
-    t => before.placements[t][bank].loads.clears,
+    t => now.placements[t][bank].loads.zeroings,
+    t => before.placements[t][bank].loads.zeroings,
   )
   sum_differs_at(
     tasks,
@@ -347,7 +347,7 @@ pub spec fn Machine.is_unused(self) -> Bool {
         and @core_of(task, bank) is none
         and @saves(task, bank) == 0
         and not @is_saved(task, bank)
-        and @loads(task, bank) == Loads { restores: 0, clears: 0, fetches: 0 }
+        and @loads(task, bank) == Loads { restores: 0, zeroings: 0, fetches: 0 }
         and every at in 0..size { @value(task, bank, at) == 0 }
     }
   }
@@ -459,10 +459,10 @@ fn Machine.restore(edit self, core: Core, task: Task, bank: Bank, is_fetch: Bool
   was_saved = @areas[task].restore(bank, edit held.bytes)
   held.owner = task
   placement.core = core
-  if was_saved { placement.loads.restores += 1 } else { placement.loads.clears += 1 }
+  if was_saved { placement.loads.restores += 1 } else { placement.loads.zeroings += 1 }
   if is_fetch { placement.loads.fetches += 1 }
   proof totals_follow(self, old self, task, bank)
-  Effort { restores: Int(was_saved), clears: Int(not was_saved), fetches: Int(is_fetch) }
+  Effort { restores: Int(was_saved), zeroings: Int(not was_saved), fetches: Int(is_fetch) }
 }
 
 pub fn Machine.write(edit self, core: Core, task: Task, bank: Bank, start: Size, bytes: [u8]) {

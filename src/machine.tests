@@ -16,7 +16,7 @@ test "a task that takes over a bank sees zeros, and its owner gets it back whole
   expect machine.read(0, vec) == [0, 0]
   _ = machine.load(0, ann, vec)
   expect machine.read(0, vec) == [1, 2]
-  expect machine.loads(ann, vec) == Loads { clears: 1, restores: 1 }
+  expect machine.loads(ann, vec) == Loads { zeroings: 1, restores: 1 }
   expect machine.area_size(ann) == 2 and machine.area_size(bo) == 0
 }
 
@@ -25,7 +25,7 @@ test "a dirty bank is fetched from another core, and a clean one needn't be" {
   _ = machine.load(1, ann, vec)
   expect machine.read(1, vec) == [1, 2]
   _ = machine.load(0, ann, vec)
-  expect machine.loads(ann, vec) == Loads { clears: 1, restores: 2, fetches: 1 }
+  expect machine.loads(ann, vec) == Loads { zeroings: 1, restores: 2, fetches: 1 }
 }
 
 test "a task that moves back doesn't find its old copy" {
@@ -59,7 +59,7 @@ test "a finished task's values are neither saved nor seen" {
 test "a save and a load say what they took" {
   var machine = after_ann_writes()
   expect machine.load(0, ann, vec) == Effort {}
-  expect machine.load(1, bo, vec) == Effort { clears: 1 }
+  expect machine.load(1, bo, vec) == Effort { zeroings: 1 }
   machine.write(1, bo, vec, 0, [3, 4])
 
   // Bo's bank is in the way, and Ann's is dirty on the other core.
@@ -75,7 +75,7 @@ test "a bank that's released on its own core stays there, as clean zeros" {
   machine.release(0, ann, vec)
   expect machine.is_loaded(0, ann, vec) and machine.read(0, vec) == [0, 0]
   expect machine.save(ann, vec) == Effort {} and machine.area_size(ann) == 0
-  expect machine.load(1, ann, vec) == Effort { clears: 1 }
+  expect machine.load(1, ann, vec) == Effort { zeroings: 1 }
 }
 
 test "a bank that's released from another core is on neither, and isn't fetched" {
@@ -86,7 +86,7 @@ test "a bank that's released from another core is on neither, and isn't fetched"
   machine.release(1, ann, vec)
   expect machine.is_loaded(1, bo, vec) and machine.read(1, vec) == [3, 4]
   expect machine.area_size(ann) == 0
-  expect machine.load(0, ann, vec) == Effort { clears: 1 }
+  expect machine.load(0, ann, vec) == Effort { zeroings: 1 }
   expect machine.read(0, vec) == [0, 0]
 }
 

@@ -79,7 +79,8 @@ pub spec fn follows(machine: Machine, workload: Workload) -> Bool {
     }
 }
 
-spec fn Scheduler.is_running(self, workload: Workload) -> Bool {
+// The checker, the machine and the ledger are all those of this workload.
+spec fn Scheduler.follows(self, workload: Workload) -> Bool {
   @checker.register_bytes == workload.banks.map(bank => bank.register_bytes)
     and follows(@kernel.machine, workload)
     and @kernel.ledger.follows(workload)
@@ -115,7 +116,7 @@ pub fn run(workload: Workload, policy: Policy) -> FinishedRun {
 }
 
 fn Scheduler.new(workload: Workload, policy: Policy) -> Scheduler {
-  claim result.is_running(workload) and result.kernel.policy == policy
+  claim result.follows(workload) and result.kernel.policy == policy
   claim result.switches == 0 and result.checker.reads == 0
 
   bank_sizes = workload.banks.map(bank => bank.size_in_bytes())
@@ -155,8 +156,8 @@ fn Scheduler.enqueue(edit self, task: Task, arrival: Event) {
 
 // Handles the earliest event, and replaces it with its core's next.
 fn Scheduler.step(edit self, now: Event, workload: Workload) {
-  proved require @is_running(workload)
-  claim @is_running(workload)
+  proved require @follows(workload)
+  claim @follows(workload)
 
   if now.hand_to is some(destination) {
     @migrate(now, destination)
@@ -212,8 +213,8 @@ fn Scheduler.begin_turn(edit self, core: Core, quantum: Int) {
 
 // Runs the task's next instruction, and returns the core's next event.
 fn Scheduler.execute(edit self, now: Event, task: Task, workload: Workload) -> Event {
-  proved require @kernel.is_at(task, :running(now.core)) and @is_running(workload)
-  claim @is_running(workload)
+  proved require @kernel.is_at(task, :running(now.core)) and @follows(workload)
+  claim @follows(workload)
   spec next = workload.tasks[task].code[(old @tasks)[task].next]
 
   // The kernel is asked for just what the running task's script says, once.

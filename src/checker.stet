@@ -1,8 +1,9 @@
 // Makes the tasks' reads, writes and releases, and checks every read against its own record of what
-// that task wrote. The record knows nothing of cores or save areas.
-import random
+// that task wrote. The record knows nothing of cores or save areas. A write's bytes come from
+// values.stet, so the checker also keeps each task's place in its sequence of made-up values.
 import ./kernel { Kernel }
 import ./machine { Bank, Core, Machine, Task }
+import ./values { Sequence, fill_registers, lane_byte }
 import ./workload { Span, Workload }
 
 pub data WrongValue { task: Task, core: Core, bank: Bank, register: Int }
@@ -11,7 +12,7 @@ pub type Checker {
   pub readonly register_bytes: List<Size>,  // by bank
   written: List<List<List<u8>>>,  // by task and bank, as far as the last register that was used
   seen: List<u8>,  // room for the result of a read
-  rngs: List<random.Rng>,  // by task
+  sequences: List<Sequence>,  // by task
   pub readonly reads: Int,
 }
 
@@ -51,8 +52,7 @@ pub fn Checker.new(workload: Workload) -> Checker {
     register_bytes: workload.banks.map(bank => bank.register_bytes),
     written: List.filled(workload.tasks.size, List.filled(workload.banks.size, List<u8>())),
     seen: [],
-    // A task's number would be no good as its seed, since that depends on the tasks above it.
-    rngs: List.filled(workload.tasks.size, random.new(0)),
+    sequences: List.filled(workload.tasks.size, Sequence.new()),
     reads: 0,
   }
 }
@@ -110,7 +110,7 @@ pub fn Checker.write(
   if value is some(given) {
     fill_registers(edit bytes, @register_bytes[span.bank], given)
   } else {
-    make_up(edit bytes, @rngs[task].next())
+    @sequences[task].make_up(edit bytes)
   }
 
   kernel.write(core, task, span.bank, span.start, bytes)
@@ -167,51 +167,4 @@ pub fn Checker.read(edit self, edit kernel: Kernel, core: Core, task: Task, span
   while seen[at] == expected[at] { at += 1 }
   register = (span.start + at) / @register_bytes[span.bank]
   fail WrongValue { task, core, bank: span.bank, register }
-}
-
-// A byte of some registers that are `width` bytes wide, and have the value in each 64-bit lane.
-pub spec fn lane_byte(value: u64, width: Int, at: Int) -> u8 {
-  if width > 0 and at >= 0 { value.le_bytes()[at % width % 8] } else { 0 }
-}
-
-fn fill_registers(edit bytes: [u8], width: Size, value: u64) {
-  claim every at, byte in bytes { byte == lane_byte(value, width, at) }
-
-  for start in 0..bytes.size by width {
-    invariant start % width == 0
-    invariant every at in 0..start { bytes[at] == lane_byte(value, width, at) }
-
-    fill_lanes(edit bytes[start..start + width], value, step: 0)
-  }
-}
-
-// A made-up value has to be a change even in a narrow register, or saves would depend on luck.
-fn make_up(edit bytes: [u8], seed: u64) {
-  claim bytes[0] != (old bytes)[0]
-
-  first_byte = bytes[0]
-  fill_lanes(edit bytes, seed, step: 1)
-  if bytes[0] == first_byte { bytes[0] = ~first_byte }
-}
-
-// Fills little-endian 64-bit lanes with `first`, `first + step` and so on. The last may be cut
-// short.
-fn fill_lanes(edit bytes: [u8], first: u64, step: u64) {
-  claim if step == 0 {
-    every at, byte in bytes { byte == first.le_bytes()[at % 8] }
-  }
-
-  var lane = first
-  whole_lanes = bytes.size / 8
-  for index in 0..whole_lanes {
-    invariant if step == 0 {
-      lane == first and every at in 0..index * 8 { bytes[at] == first.le_bytes()[at % 8] }
-    }
-
-    bytes.store_le64(index * 8, lane)
-    lane = lane +% step
-  }
-
-  edit rest = bytes[whole_lanes * 8..]
-  rest.copy_from(lane.le_bytes()[..rest.size])
 }

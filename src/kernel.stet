@@ -56,10 +56,10 @@ pub type Kernel {
 spec fn is_paid_up(ledger: Ledger, machine: Machine, tasks: [TaskRecord]) -> Bool {
   ledger.rates.size == machine.bank_sizes.size and every bank, rates in ledger.rates {
     ledger.cycles_of(bank)
-      == rates.save * machine.all_saves(bank)
-        + rates.restore * machine.all_restores(bank)
-        + rates.zero * machine.all_zeroings(bank)
-        + rates.fetch * machine.all_fetches(bank)
+      == rates.save * machine.total(bank, :saves)
+        + rates.restore * machine.total(bank, :restores)
+        + rates.zero * machine.total(bank, :zeroings)
+        + rates.fetch * machine.total(bank, :fetches)
         + rates.trap * tasks.sum(record => record.banks[bank].traps)
   }
 }

@@ -216,7 +216,7 @@ pub fn Machine.write(edit self, core: Core, task: Task, bank: Bank, start: Size,
   proved require @has(core, task, bank) and @is_loaded(core, task, bank)
   require start + bytes.size <= @bank_sizes[bank]
   claim @has_shape_of(old self) and @has_written(old self, task, bank, start, bytes)
-  claim @took(old self, bank, Effort {})
+  claim @took_nothing(old self)
 
   // Nothing is saved, and a bank only turns dirty if one of its bytes changes.
   claim every t in 0..@task_count() {
@@ -241,7 +241,7 @@ pub fn Machine.write(edit self, core: Core, task: Task, bank: Bank, start: Size,
 pub fn Machine.release(edit self, core: Core, task: Task, bank: Bank) {
   proved require @has(core, task, bank)
   claim @has_released(old self, task, bank)
-  claim @took(old self, bank, Effort {})
+  claim @took_nothing(old self)
 
   // This core keeps the bank if it had it, and no other core does.
   claim if (old self).is_loaded(core, task, bank) {
@@ -264,7 +264,7 @@ pub fn Machine.release(edit self, core: Core, task: Task, bank: Bank) {
 pub fn Machine.exit(edit self, task: Task) {
   proved require task < @task_count()
   claim @only_discarded(old self, task) and @keeps_nothing_of(task)
-  claim @took(old self, 0, Effort {})  // No bank's counts have grown.
+  claim @took_nothing(old self)
   claim every t in 0..@task_count() {
     every b in 0..@bank_sizes.size { t == task or @left_alone(old self, t, b) }
   }
@@ -281,7 +281,7 @@ pub fn Machine.exit(edit self, task: Task) {
 fn Machine.discard(edit self, task: Task, bank: Bank) {
   proved require task < @task_count() and bank < @bank_sizes.size
   claim @only_discarded(old self, task) and @left_all_but(old self, task, bank)
-  claim @took(old self, bank, Effort {})
+  claim @took_nothing(old self)
   claim @core_of(task, bank) is none and not @is_dirty(task, bank)
 
   edit placement = @placements[task][bank]

@@ -214,31 +214,45 @@ pub spec fn Machine.counted_every_fetch(self, before: Machine, core: Core) -> Bo
   }
 }
 
+pub type Counter = saves | restores | zeroings | fetches
+
+spec fn Machine.count(self, task: Int, bank: Int, counter: Counter) -> Int {
+  match counter {
+    :saves => @areas[task].save_count(bank)
+    :restores => @placements[task][bank].loads.restores
+    :zeroings => @placements[task][bank].loads.zeroings
+    :fetches => @placements[task][bank].loads.fetches
+  }
+}
+
+spec fn Effort.count(self, counter: Counter) -> Int {
+  match counter {
+    :saves => @saves
+    :restores => @restores
+    :zeroings => @zeroings
+    :fetches => @fetches
+  }
+}
+
 // How often this bank has been saved, restored, zeroed or fetched, for all the tasks together.
-pub spec fn Machine.all_saves(self, bank: Bank) -> Int {
-  range_list(0, @task_count()).sum(task => @areas[task].save_count(bank))
+pub spec fn Machine.total(self, bank: Bank, counter: Counter) -> Int {
+  range_list(0, @task_count()).sum(task => @count(task, bank, counter))
 }
 
-pub spec fn Machine.all_restores(self, bank: Bank) -> Int {
-  range_list(0, @task_count()).sum(task => @placements[task][bank].loads.restores)
-}
-
-pub spec fn Machine.all_zeroings(self, bank: Bank) -> Int {
-  range_list(0, @task_count()).sum(task => @placements[task][bank].loads.zeroings)
-}
-
-pub spec fn Machine.all_fetches(self, bank: Bank) -> Int {
-  range_list(0, @task_count()).sum(task => @placements[task][bank].loads.fetches)
-}
-
-// This bank's counts have grown by the effort, and no other's have changed.
+// This bank's totals have grown by the effort, and no other's have changed.
 pub spec fn Machine.took(self, before: Machine, bank: Bank, effort: Effort) -> Bool {
   @has_shape_of(before) and every b in 0..@bank_sizes.size {
-    added = if b == bank { effort } else { Effort {} }
-    @all_saves(b) == before.all_saves(b) + added.saves
-      and @all_restores(b) == before.all_restores(b) + added.restores
-      and @all_zeroings(b) == before.all_zeroings(b) + added.zeroings
-      and @all_fetches(b) == before.all_fetches(b) + added.fetches
+    every counter: Counter {
+      @total(b, counter)
+        == before.total(b, counter) + if b == bank { effort.count(counter) } else { 0 }
+    }
+  }
+}
+
+// No bank's totals have changed.
+pub spec fn Machine.took_nothing(self, before: Machine) -> Bool {
+  @has_shape_of(before) and every b in 0..@bank_sizes.size {
+    every counter: Counter { @total(b, counter) == before.total(b, counter) }
   }
 }
 
@@ -251,37 +265,15 @@ proof fn totals_follow(now: Machine, before: Machine, task: Task, bank: Bank) {
         and now.loads(t, bank) == before.loads(t, bank))
   }
 
-  spec is_now = now.placements[task][bank].loads
-  spec was = before.placements[task][bank].loads
-  claim now.all_saves(bank) - before.all_saves(bank)
-    == now.saves(task, bank) - before.saves(task, bank)
-  claim now.all_restores(bank) - before.all_restores(bank) == is_now.restores - was.restores
-  claim now.all_zeroings(bank) - before.all_zeroings(bank) == is_now.zeroings - was.zeroings
-  claim now.all_fetches(bank) - before.all_fetches(bank) == is_now.fetches - was.fetches
-
-  tasks = range_list(0, now.task_count())
-  sum_differs_at(
-    tasks,
-    task,
-    t => now.areas[t].save_count(bank),
-    t => before.areas[t].save_count(bank),
-  )
-  sum_differs_at(
-    tasks,
-    task,
-    t => now.placements[t][bank].loads.restores,
-    t => before.placements[t][bank].loads.restores,
-  )
-  sum_differs_at(
-    tasks,
-    task,
-    t => now.placements[t][bank].loads.zeroings,
-    t => before.placements[t][bank].loads.zeroings,
-  )
-  sum_differs_at(
-    tasks,
-    task,
-    t => now.placements[t][bank].loads.fetches,
-    t => before.placements[t][bank].loads.fetches,
-  )
+  claim every counter: Counter {
+    now.total(bank, counter) - before.total(bank, counter)
+      == now.count(task, bank, counter) - before.count(task, bank, counter)
+  } by {
+    sum_differs_at(
+      range_list(0, now.task_count()),
+      task,
+      t => now.count(t, bank, counter),
+      t => before.count(t, bank, counter),
+    )
+  }
 }

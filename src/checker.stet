@@ -135,7 +135,7 @@ pub fn Checker.exit(edit self, edit kernel: Kernel, task: Task) {
   claim @keeps_nothing_of(task) and @seen.size == 0
 
   @written[task] = []
-  @seen = []
+  @seen = []  // It still has the last read's bytes, which may be this task's values.
   kernel.exit(task)
 }
 

@@ -177,39 +177,83 @@ pub fn Machine.load(edit self, core: Core, task: Task, bank: Bank) -> Effort {
   if is_fetch { saves += @save(task, bank).saves }
   prove @only_moved_state(old self) and @kept_every_save(old self)
   prove @tracked_every_peak(old self) and @took(old self, bank, Effort { saves })
-  Effort { ..@restore(core, task, bank, is_fetch), saves }
+  prove every t in 0..@task_count() {
+    every b in 0..@bank_sizes.size {
+      @core_of(t, b) == (old self).core_of(t, b) and @loads(t, b) == (old self).loads(t, b)
+    }
+  }
+
+  Effort { ..@restore_or_zero(core, task, bank, is_fetch), saves }
 }
 
 // Replaces whatever this core holds in the bank with the task's values. Neither may be dirty.
-fn Machine.restore(edit self, core: Core, task: Task, bank: Bank, is_fetch: Bool) -> Effort {
+// It's inline because that's measurably faster in a run that's full of switches.
+inline fn Machine.restore_or_zero(
+  edit self,
+  core: Core,
+  task: Task,
+  bank: Bank,
+  is_fetch: Bool,
+) -> Effort {
   proved require @has(core, task, bank) and not @is_loaded(core, task, bank)
   proved require not @is_dirty(task, bank)
   proved require if @registers[core][bank].owner is some(other) { not @is_dirty(other, bank) }
   claim @only_moved_state(old self) and @is_loaded(core, task, bank)
   claim @took(old self, bank, result)
   claim @only_displaced(old self, core, task, bank) and @areas == old @areas
+  spec was = (old self).loads(task, bank)
+  claim @loads(task, bank).restores == was.restores + Int(@is_saved(task, bank))
+    and @loads(task, bank).zeroings == was.zeroings + Int(not @is_saved(task, bank))
+    and @loads(task, bank).fetches == was.fetches + Int(is_fetch)
 
-  in_the_way = @registers[core][bank].owner
-  if in_the_way is some(other) { @placements[other][bank].core = none }
-
-  // A copy on another core has to go even if it's clean, or the task would find it there, out of
-  // date, when it moved back.
-  if @placements[task][bank].core is some(previous) {
-    left = replace(edit @registers[previous][bank], Registers {})
-    if in_the_way is none { @registers[core][bank] = left } else { @spares[bank].push(left.bytes) }
-  } else if in_the_way is none {
-    @registers[core][bank].bytes = @spares[bank].pop() else List.filled(@bank_sizes[bank], u8(0))
+  if @registers[core][bank].owner is some(other) {
+    // The task takes over the other's buffer, so it doesn't need the one that it left elsewhere.
+    @keep_as_spare(task, bank)
+    @placements[other][bank].core = none
+  } else {
+    buffer = @find_buffer(task, bank)
+    @registers[core][bank].bytes = buffer
   }
 
   edit held = @registers[core][bank]
   edit placement = @placements[task][bank]
-  was_saved = @areas[task].restore(bank, edit held.bytes)
   held.owner = task
   placement.core = core
-  if was_saved { placement.loads.restores += 1 } else { placement.loads.zeroings += 1 }
-  if is_fetch { placement.loads.fetches += 1 }
+  was_saved = @areas[task].restore(bank, edit held.bytes)
+  placement.loads.count(was_saved, is_fetch)
   proof totals_follow(self, old self, task, bank)
   Effort { restores: Int(was_saved), zeroings: Int(not was_saved), fetches: Int(is_fetch) }
+}
+
+fn Loads.count(edit self, was_saved: Bool, is_fetch: Bool) {
+  if was_saved { @restores += 1 } else { @zeroings += 1 }
+  if is_fetch { @fetches += 1 }
+}
+
+// A buffer for a core that has none: the one that the task left on another core, or else a spare,
+// or else a new one. It may have anyone's old values in it.
+fn Machine.find_buffer(edit self, task: Task, bank: Bank) -> List<u8> {
+  proved require task < @task_count() and bank < @bank_sizes.size and not @is_dirty(task, bank)
+
+  if @placements[task][bank].core is some(core) { return @unload(core, task, bank) }
+  @spares[bank].pop() else List.filled(@bank_sizes[bank], u8(0))
+}
+
+// The core that the task has left will have no buffer, so its next load can use this one.
+fn Machine.keep_as_spare(edit self, task: Task, bank: Bank) {
+  proved require task < @task_count() and bank < @bank_sizes.size and not @is_dirty(task, bank)
+
+  if @placements[task][bank].core is some(core) { @spares[bank].push(@unload(core, task, bank)) }
+}
+
+// Takes the task's clean bank off the core that it has left, and returns the buffer. If the copy
+// stayed, the task would find it there, out of date, when it moved back.
+fn Machine.unload(edit self, core: Core, task: Task, bank: Bank) -> List<u8> {
+  proved require @has(core, task, bank) and @is_loaded(core, task, bank)
+  proved require not @is_dirty(task, bank)
+
+  @placements[task][bank].core = none
+  replace(edit @registers[core][bank], Registers {}).bytes
 }
 
 pub fn Machine.write(edit self, core: Core, task: Task, bank: Bank, start: Size, bytes: [u8]) {
@@ -277,7 +321,9 @@ pub fn Machine.exit(edit self, task: Task) {
   @areas[task].release_all()
 }
 
-// Takes the task's bank off whichever core has it, without saving it.
+// Takes the task's bank off whichever core has it, without saving it. The buffer is freed, and not
+// kept as a spare. No move is under way, so there may be no load to use it again, and once a task
+// has exited, none of its values may be kept.
 fn Machine.discard(edit self, task: Task, bank: Bank) {
   proved require task < @task_count() and bank < @bank_sizes.size
   claim @only_discarded(old self, task) and @left_all_but(old self, task, bank)

@@ -1,4 +1,5 @@
-// What a run cost, worked out from the kernel's counters.
+// The bytes, traps and fetches that a run took, worked out from the kernel's counters. Each adds up
+// over tasks and banks alike. Memory doesn't, and is in memory.stet.
 import ./kernel { Kernel }
 import ./machine { Bank, Task }
 
@@ -8,10 +9,9 @@ pub data Cost {
   bytes_zeroed: Int = 0,
   traps: Int = 0,
   fetches: Int = 0,
-  memory: Int = 0,
 }
 
-pub type Column = saved | restored | zeroed | traps | fetches | memory
+pub type Column = saved | restored | zeroed | traps | fetches
 
 pub spec fn Cost.figure(self, column: Column) -> Int {
   match column {
@@ -20,7 +20,6 @@ pub spec fn Cost.figure(self, column: Column) -> Int {
     :zeroed => @bytes_zeroed
     :traps => @traps
     :fetches => @fetches
-    :memory => @memory
   }
 }
 
@@ -34,14 +33,10 @@ pub spec fn taken(kernel: Kernel, task: Int, bank: Int, column: Column) -> Int {
     :zeroed => machine.loads(task, bank).zeroings * machine.bank_sizes[bank]
     :traps => kernel.traps(task, bank)
     :fetches => machine.loads(task, bank).fetches
-    :memory => if machine.saves(task, bank) > 0 { machine.bank_sizes[bank] } else { 0 }
   }
 }
 
-// Banks that were saved at different times can share room, so a task's memory isn't their sum.
 pub spec fn taken_by_task(kernel: Kernel, task: Int, column: Column) -> Int {
-  if not (0 <= task < kernel.machine.task_count()) { return 0 }
-  if column is :memory { return kernel.machine.memory(task) }
   range_list(0, kernel.machine.bank_sizes.size).sum(bank => taken(kernel, task, bank, column))
 }
 
@@ -57,7 +52,6 @@ pub fn Cost.of(kernel: Kernel, task: Task, bank: Bank) -> Cost {
     bytes_zeroed: loads.zeroings * size,
     traps: kernel.traps(task, bank),
     fetches: loads.fetches,
-    memory: if kernel.machine.saves(task, bank) > 0 { size } else { 0 },
   }
 }
 
@@ -93,7 +87,7 @@ pub fn Cost.of_task(kernel: Kernel, task: Task) -> Cost {
     total.add(Cost.of(kernel, task, bank))
   }
 
-  Cost { ..total, memory: kernel.machine.memory(task) }
+  total
 }
 
 pub fn Cost.of_run(kernel: Kernel) -> Cost {
@@ -118,7 +112,6 @@ fn Cost.add(edit self, other: Cost) {
   @bytes_zeroed += other.bytes_zeroed
   @traps += other.traps
   @fetches += other.fetches
-  @memory += other.memory
 }
 
 // Zeroing a bank doesn't touch memory, so it moves nothing.

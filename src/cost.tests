@@ -15,7 +15,6 @@ test "every cost agrees with the model" (seed: u32) {
     expect run.switches == model.tasks.sum(task => task.stints.size)
     expect run.moves == model.tasks.sum(task => task.stints.count(stint => stint.moved))
     for task, expected in model.tasks {
-      expect Cost.of_task(run.kernel, task).memory == expected.memory()
       for bank, state in expected.banks {
         cost = Cost.of(run.kernel, task, bank)
         expect cost == state.cost

@@ -4,6 +4,7 @@ import ./cost { Cost }
 import ./kernel { Kernel }
 import ./ledger { Spent, Waits }
 import ./machine { Bank, Task }
+import ./memory
 import ./scheduler { FinishedRun }
 import ./verdict { best_policies }
 import ./workload { Workload }
@@ -12,7 +13,7 @@ const cost_headings: List<Text> = [
   "moved", "saved", "restored", "zeroed", "traps", "fetches", "memory",
 ]
 
-fn cost_cells(cost: Cost) -> List<Text> {
+fn cost_cells(cost: Cost, memory_bytes: Int) -> List<Text> {
   [
     cost.bytes_moved(),
     cost.bytes_saved,
@@ -20,7 +21,7 @@ fn cost_cells(cost: Cost) -> List<Text> {
     cost.bytes_zeroed,
     cost.traps,
     cost.fetches,
-    cost.memory,
+    memory_bytes,
   ].map(number => number.with_commas())
 }
 
@@ -36,8 +37,14 @@ fn wait_cells(waits: Waits) -> List<Text> {
   spent_cells(waits.spent) + [waits.worst.text().with_commas(), waits.late.with_commas()]
 }
 
-fn bank_costs(kernel: Kernel, bank: Bank) -> List<Text> { cost_cells(Cost.of_bank(kernel, bank)) }
-fn task_costs(kernel: Kernel, task: Task) -> List<Text> { cost_cells(Cost.of_task(kernel, task)) }
+fn bank_costs(kernel: Kernel, bank: Bank) -> List<Text> {
+  cost_cells(Cost.of_bank(kernel, bank), memory.of_bank(kernel.machine, bank))
+}
+
+fn task_costs(kernel: Kernel, task: Task) -> List<Text> {
+  cost_cells(Cost.of_task(kernel, task), kernel.machine.memory(task))
+}
+
 fn bank_cycles(kernel: Kernel, bank: Bank) -> List<Text> { spent_cells(kernel.ledger.banks[bank]) }
 fn task_waits(kernel: Kernel, task: Task) -> List<Text> { wait_cells(kernel.ledger.waits_of(task)) }
 
@@ -82,7 +89,8 @@ fn totals(runs: [FinishedRun]) -> Text {
   for run in runs {
     cost = Cost.of_run(run.kernel)
     average = per_switch(cost.bytes_moved(), run.switches)
-    rows.push([run.kernel.policy.name, average] + cost_cells(cost))
+    cells = cost_cells(cost, memory.of_run(run.kernel.machine))
+    rows.push([run.kernel.policy.name, average] + cells)
   }
 
   format_table(rows, label_columns: 1)

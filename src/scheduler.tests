@@ -1,4 +1,5 @@
 import ./cost { Cost }
+import ./memory
 import ./parser
 import ./testing/fixtures { workload_of }
 import ./testing/plan { random_plan }
@@ -69,6 +70,7 @@ test "numbering the cores backward changes no count" (seed: u32) {
   a = run(forward, :eager)
   b = run(backward, :eager)
   expect a.switches == b.switches and Cost.of_run(a.kernel) == Cost.of_run(b.kernel)
+  expect memory.of_run(a.kernel.machine) == memory.of_run(b.kernel.machine)
 }
 
 test "a trillion ticks of work with nobody waiting are quick" {
@@ -86,6 +88,7 @@ test "work that nobody waits for takes no time and changes no cost" (seed: u32) 
 
   expect runs[0].switches == runs[1].switches
   expect Cost.of_run(runs[0].kernel) == Cost.of_run(runs[1].kernel)
+  expect memory.of_run(runs[0].kernel.machine) == memory.of_run(runs[1].kernel.machine)
 }
 
 // Task b's turns end at each multiple of 100, and a only preempts it by arriving before its last.

@@ -46,6 +46,7 @@ pub data ModelBank {
   core: Int? = none,
   is_dirty: Bool = false,
   is_saved: Bool = false,
+  was_ever_saved: Bool = false,
   cost: Cost = Cost {},
 }
 
@@ -77,6 +78,11 @@ pub data Model {
 }
 
 pub fn Model.stints(self) -> List<Stint> { @tasks.flat_map(task => task.stints) }
+pub fn Model.memory(self) -> Int { @tasks.sum(task => task.memory()) }
+
+pub fn Model.memory_of_bank(self, bank: Int) -> Int {
+  @plan.banks[bank].size() * @tasks.count(task => task.banks[bank].was_ever_saved)
+}
 
 pub fn run_model(plan: Plan, policy: Str) -> Model {
   var model = Model { plan, policy, tasks: [], cores: List.filled(plan.cores, ModelCore {}) }
@@ -231,8 +237,8 @@ fn ModelTask.save(edit self, bank: Int, for_core: Int) -> List<Text> {
   if is_fetch { state.cost.fetches += 1 }
   state.is_dirty = false
   state.is_saved = true
+  state.was_ever_saved = true
   state.cost.bytes_saved += state.size
-  state.cost.memory = state.size
   @area_sizes.push(@banks.filter(other => other.is_saved).sum(saved => saved.size))
   if is_fetch { ["fetch", "save"] } else { ["save"] }
 }

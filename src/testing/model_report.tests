@@ -25,15 +25,14 @@ pub fn model_report(plan: Plan, policies: [Str]) -> Text {
   for model in models {
     costs = model.tasks.flat_map(task => task.banks.map(state => state.cost))
     moved = costs.sum(cost => cost.bytes_saved + cost.bytes_restored)
-    memory = model.tasks.sum(task => task.memory())
-    text.add("{model.policy} {quotient(moved, switches)} {sums(costs, memory)}\n")
+    text.add("{model.policy} {quotient(moved, switches)} {sums(costs, model.memory())}\n")
   }
 
   text.add("\nbank policy {headings}\n")
   for bank in 0..plan.banks.size {
     for model in models {
       costs = model.tasks.map(task => task.banks[bank].cost)
-      text.add("b{bank} {model.policy} {sums(costs, costs.sum(cost => cost.memory))}\n")
+      text.add("b{bank} {model.policy} {sums(costs, model.memory_of_bank(bank))}\n")
     }
   }
 

@@ -91,11 +91,12 @@ pub fn run(workload: Workload, policy: Policy) -> FinishedRun {
   claim succeeds and result.kernel.policy == policy and follows(result.kernel.machine, workload)
   claim succeeds and result.kernel.ledger.follows(workload)
 
-  // A bank that a task never writes takes no room, even if the task reads it.
+  // A bank that a task never writes takes no room at any time, even if the task reads it. So its
+  // peak is within the size of the banks that it does write.
   claim succeeds and every task, script in workload.tasks {
-    every bank in 0..workload.banks.size {
-      script.writes_to(bank) or result.kernel.machine.room(task, bank) == 0
-    }
+    sizes = result.kernel.machine.bank_sizes
+    result.kernel.machine.memory(task)
+      <= range_list(0, sizes.size).sum(bank => if script.writes_to(bank) { sizes[bank] } else { 0 })
   }
 
   claim succeeds

@@ -25,18 +25,18 @@
 
 ## Other rules
 **Saving**
-- Writing the value that's already there leaves a bank clean. A bank that's changed and then changed
-  back is still dirty, so it's saved.
-- State gets from one core to another through the task's save area, so a fetch moves the bank twice.
+- A bank that's changed and then changed back is still dirty, so it's saved.
 - A save's bytes are charged to the task whose values it keeps, even if another task's trap caused
   it.
 - A finished task's banks are dropped without being saved.
 - Memory counts the saved banks' bytes, with no header or padding.
-- A task has no habits at first, unless the workload says `habit 0 of N`, which makes adaptive eager.
+- A task has no habits at first, unless the workload says `habit 0 of N`, which makes adaptive
+  eager.
 
 **The schedule**
 - Each time a task is switched in counts as a switch, including its first.
-- A task whose turn ends with nobody waiting keeps its core. That's no switch, and its stint goes on.
+- A task whose turn ends with nobody waiting keeps its core. That's no switch, and its stint goes
+  on.
 - A `move` to the core that the task is on is a `yield`. Tasks only move when their scripts say so.
 - Within a tick, the lower core goes first. A task that moves joins its new queue when that tick is
   over, ahead of a task there whose turn ended in the same tick.

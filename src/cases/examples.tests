@@ -1,9 +1,23 @@
-// The workloads in examples/, and the figures that README.md quotes from them.
+// The workloads in examples/, and what README.md shows of them.
 import server/scenarios
 import ../main { run_bench }
 
+const readme: [u8] = embed "../../README.md"
+const first: [u8] = embed "../../examples/first.bench"
 const media: [u8] = embed "../../examples/media.bench"
 const media_prices: [u8] = embed "../../examples/media.prices"
+
+// The text as README.md sets it off.
+fn indented(text: Str) -> Text {
+  text.lines().map(line => if line.is_empty() { "\n" } else { "    {line}\n" }).join("")
+}
+
+test "README.md's first workload prints just what it shows" with scenarios {
+  output = run_bench("first.bench", "", files: [("first.bench", first)])
+  expect output.exit_code == 0 and output.stdout.starts_with("Ran 2 tasks")
+  expect readme.contains(":\n\n{indented(output.stdout)}\n")
+  expect readme.contains(".\n\n{indented(first.utf8_lossy())}\n")
+}
 
 test "the example workload shows each policy's trade" with scenarios {
   expect run_bench("", media.utf8_lossy()).stdout.contains("""

@@ -177,6 +177,8 @@ pub fn Machine.load(edit self, core: Core, task: Task, bank: Bank) -> Effort {
   if is_fetch { saves += @save(task, bank).saves }
   prove @only_moved_state(old self) and @kept_every_save(old self)
   prove @tracked_every_peak(old self) and @took(old self, bank, Effort { saves })
+
+  // The saves have moved and loaded nothing.
   prove every t in 0..@task_count() {
     every b in 0..@bank_sizes.size {
       @core_of(t, b) == (old self).core_of(t, b) and @loads(t, b) == (old self).loads(t, b)

@@ -1,3 +1,4 @@
+import ./cost { BankTotals }
 import ./parser
 import ./policy { Policy }
 import ./scheduler
@@ -9,13 +10,18 @@ test "every memory agrees with the model" (seed: u32) {
   workload = parser.parse(plan.source())
   for policy in Policy.all {
     model = run_model(plan, policy.name)
-    machine = scheduler.run(workload, policy).kernel.machine
+    kernel = scheduler.run(workload, policy).kernel
+    machine = kernel.machine
     expect of_run(machine) == model.memory()
-    for bank in 0..plan.banks.size { expect of_bank(machine, bank) == model.memory_of_bank(bank) }
+    for bank in 0..plan.banks.size {
+      expect BankTotals.of(kernel, bank).memory == model.memory_of_bank(bank)
+    }
+
     for task, expected in model.tasks {
       expect machine.memory(task) == expected.memory()
       for bank, state in expected.banks {
-        expect (machine.saves(task, bank) > 0) == state.was_ever_saved
+        expect share_of_bank(machine, task, bank)
+          == if state.was_ever_saved { state.size } else { 0 }
       }
     }
   }

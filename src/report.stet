@@ -1,6 +1,6 @@
 // Lays out the policies' costs side by side: in all, for each bank and for each task.
 import unicode { Align }
-import ./cost { Cost }
+import ./cost { BankTotals, Cost }
 import ./kernel { Kernel }
 import ./ledger { Spent, Waits }
 import ./machine { Bank, Task }
@@ -38,7 +38,8 @@ fn wait_cells(waits: Waits) -> List<Text> {
 }
 
 fn bank_costs(kernel: Kernel, bank: Bank) -> List<Text> {
-  cost_cells(Cost.of_bank(kernel, bank), memory.of_bank(kernel.machine, bank))
+  sums = BankTotals.of(kernel, bank)
+  cost_cells(sums.cost, sums.memory)
 }
 
 fn task_costs(kernel: Kernel, task: Task) -> List<Text> {
